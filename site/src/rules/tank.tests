@@ -1,0 +1,28 @@
+fn lights(tank: Tank) -> List<Int> { List.filled_by(spot_count, spot => tank.by_day(spot).light) }
+
+fn currents(tank: Tank) -> List<Int> {
+  List.filled_by(spot_count, spot => tank.by_day(spot).current)
+}
+
+test "light fades away from the lamp, and scenery shades the floor" {
+  expect lights(Tank {}) == [52, 85, 70, 40, 11]
+  expect lights(Tank { lamp_position: 1040, brightness: 100 }) == [17, 20, 45, 65, 55]
+  expect lights(Tank { brightness: 0 }) == [0, 0, 0, 0, 0]
+}
+
+test "scenery slows the current for the spots behind it" {
+  expect currents(Tank {}) == [80, 52, 41, 38, 28]
+  expect currents(Tank { pump_side: :right, pump_power: 100 }) == [28, 35, 37, 50, 100]
+}
+
+test "the pufferfish makes open ground the most dangerous" {
+  expect Tank {}.by_day(2).danger == 25
+  expect Tank { has_pufferfish: true }.by_day(2).danger == 100
+  expect Tank { has_pufferfish: true }.by_day(4).danger == 40
+}
+
+test "the strips at the ends belong to the nearest spots" {
+  expect [0, 269, 270, 929, 930, 1200].map(position => Int(spot_at(position))) == [0, 0, 1, 3, 4, 4]
+}
+
+test "a spot's middle is in that spot" (spot: Spot) { expect spot_at(middle_of(spot)) == spot }
