@@ -1,0 +1,70 @@
+// One living piece of sponge or seaweed.
+import json { Json }
+import ./clock { Minute }
+import ./hooks { Hook }
+import ./species { Species }
+import ./tank { Position }
+
+pub const clipping_size = 30
+pub const bud_size = 15
+pub const full_size = 100
+
+// Pieces are numbered from 0, in the order that they came to be.
+pub type PieceId = Size
+pub type Growth = Int where 1 <= it <= full_size
+
+// What a piece is and where it came from. A clipping has no parent, and is its own founder.
+pub data Origin {
+  name: Text,
+  species: Species,
+  born: Minute,
+  parent: PieceId?,
+  founder: PieceId,
+  generation: Int,
+}
+
+// How a piece's story ended.
+pub type Fate = declined | replaced | withered | overgrown | left_on_shell
+
+pub type Place = hook(Hook) | sand(Position) | old_shell(Hook) | gone(Fate)
+
+pub data Piece {
+  key id: PieceId,
+  origin: Origin,
+  place: Place,
+  size: Growth,
+  molts_survived: Int = 0,
+}
+
+pub Origin is Json
+pub Fate is Json
+pub Place is Json
+pub Piece is Json
+
+// Weights are in hundredths of a gram.
+pub fn weight_of(species: Species, size: Growth) -> Int { species.density * size }
+
+pub fn grams_text(weight: Int) -> Text { "{(F64(weight) / 100.0).to_fixed(1)} g" }
+
+pub fn Piece.weight(self) -> Int { weight_of(@origin.species, @size) }
+
+pub fn Piece.age(self, now: Minute) -> Int { now - @origin.born }
+
+pub fn Piece.is_worn(self) -> Bool { @place is :hook(_) }
+
+pub fn Piece.is_alive(self) -> Bool { @place is not :gone(_) }
+
+// Whether it's lying where she could pick it up.
+pub fn Piece.is_loose(self) -> Bool { @place is :sand(_) | :old_shell(_) }
+
+pub fn Piece.hook(self) -> Hook? {
+  if @place is :hook(hook) { hook } else { none }
+}
+
+// How much it adds to her load.
+pub fn Piece.worn_weight(self) -> Int {
+  if @is_worn() { @weight() } else { 0 }
+}
+
+expect weight_of(:fire, 100) == 800 and weight_of(:lettuce, 30) == 90
+expect grams_text(1240) == "12.4 g"

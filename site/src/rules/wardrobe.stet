@@ -1,0 +1,194 @@
+// Every piece that there has ever been, and where each one is now. Other files can't write these
+// fields, so only the methods here have to keep the rules that are claimed below.
+import json { Json }
+import ./clock { Minute }
+import ./hooks { Hook }
+import ./names
+import ./piece { Fate, Growth, Origin, Piece, PieceId, bud_size, clipping_size, weight_of }
+import ./species { Species }
+import ./tank { Position }
+
+pub type Wardrobe {
+  pub readonly pieces: List<Piece> = [],
+  pub readonly molts: Int = 0,
+  pub readonly is_soft: Bool = false,
+}
+  // Each hook holds at most one piece.
+  // allow(slow-guard): The inner loop runs only for worn pieces, and there are just nine hooks.
+  claim every i, a in @pieces {
+    if a.is_worn() {
+      every j, b in @pieces { i == j or a.place != b.place }
+    }
+  }
+  // She never wears more weight than she can carry.
+  claim @pieces.sum(piece => piece.worn_weight()) <= strength(@molts, @is_soft)
+  // A piece's id is its position, and its ancestry leads back to one clipping of its own species.
+  claim every i, piece in @pieces { piece.id == i and has_true_ancestry(piece, @pieces) }
+  claim @molts >= 0
+  // No piece is ever forgotten, and nothing changes its name, birthday or ancestry.
+  claim every method {
+    @pieces.size >= old @pieces.size
+      and every i, piece in old @pieces { @pieces[i].origin == piece.origin }
+  }
+
+pub Wardrobe is Json
+
+fn has_true_ancestry(piece: Piece, pieces: [Piece]) -> Bool {
+  origin = piece.origin
+  parent_id = origin.parent else return origin.founder == piece.id and origin.generation == 1
+  parent = pieces.get(parent_id) else return false
+  parent_id < piece.id
+    and origin.founder <= parent_id
+    and origin.species == parent.origin.species
+    and origin.founder == parent.origin.founder
+    and origin.generation > 1
+    and origin.generation - 1 == parent.origin.generation
+}
+
+// She can carry 22 g at first, and 4 g more after each molt, up to 42 g. A shell that's still soft
+// bears half as much.
+pub fn strength(molts: Int, is_soft: Bool) -> Int {
+  hardened = 2200 + 400 * molts.clamp(0, 5)
+  if is_soft { hardened / 2 } else { hardened }
+}
+
+pub fn Wardrobe.new() -> Wardrobe { Wardrobe {} }
+
+pub fn Wardrobe.limit(self) -> Int { strength(@molts, @is_soft) }
+
+pub fn Wardrobe.load(self) -> Int { @pieces.sum(piece => piece.worn_weight()) }
+
+// How much more she could carry.
+pub fn Wardrobe.spare(self) -> Int { @limit() - @load() }
+
+pub fn Wardrobe.worn(self) -> List<Piece> { @pieces.filter(piece => piece.is_worn()) }
+
+pub fn Wardrobe.on_sand(self) -> List<Piece> { @pieces.filter(piece => piece.place is :sand(_)) }
+
+pub fn Wardrobe.on_old_shell(self) -> List<Piece> {
+  @pieces.filter(piece => piece.place is :old_shell(_))
+}
+
+pub fn Wardrobe.is_free(self, hook: Hook) -> Bool {
+  @pieces.all(piece => piece.place != :hook(hook))
+}
+
+pub fn Wardrobe.family(self, founder: PieceId) -> List<Piece> {
+  @pieces.filter(piece => piece.origin.founder == founder)
+}
+
+// Lays a new clipping on the sand.
+pub fn Wardrobe.add_clipping(
+  edit self,
+  species: Species,
+  position: Position,
+  now: Minute,
+) -> PieceId {
+  claim result == old @pieces.size and @pieces[..result] == old @pieces
+  claim @pieces[result].place == :sand(position) and @pieces[result].age(now) == 0
+
+  id = @pieces.size
+  name = names.for_clipping(@pieces.count(piece => piece.origin.parent is none))
+  origin = Origin { name, species, born: now, parent: none, founder: id, generation: 1 }
+  @pieces.push(Piece { id, origin, place: :sand(position), size: clipping_size })
+  id
+}
+
+// Fastens a piece from the sand or her old shell. It's refused if the hook is taken or the piece
+// is too heavy.
+pub fn Wardrobe.fasten(edit self, id: PieceId, hook: Hook) -> Bool {
+  require id < @pieces.size
+  spec before = old @pieces[id]
+  claim result == (before.is_loose() and old @is_free(hook) and before.weight() <= old @spare())
+  claim if not result { identical(self, old self) }
+
+  // The piece is the same one that it was, with the same size, age and ancestry.
+  claim if result {
+    @pieces[id]
+      == Piece { ..before, place: :hook(hook), molts_survived: @pieces[id].molts_survived }
+  }
+
+  claim every other, piece in old @pieces { other == id or @pieces[other] == piece }
+
+  if not @pieces[id].is_loose() or not @is_free(hook) or @pieces[id].weight() > @spare() {
+    return false
+  }
+
+  if @pieces[id].place is :old_shell(_) { @pieces[id].molts_survived += 1 }
+  @pieces[id].place = :hook(hook)
+  true
+}
+
+// Ends a piece's story, unless it has already ended. The album still remembers it.
+pub fn Wardrobe.retire(edit self, id: PieceId, fate: Fate) {
+  require id < @pieces.size
+  claim not @pieces[id].is_alive()
+  claim every other, piece in old @pieces { other == id or @pieces[other] == piece }
+
+  if @pieces[id].is_alive() { @pieces[id].place = :gone(fate) }
+}
+
+// Grows or shrinks a worn piece. Growth that she couldn't carry is refused.
+pub fn Wardrobe.resize(edit self, id: PieceId, size: Growth) -> Bool {
+  require id < @pieces.size
+  claim if result { @pieces[id].size == size } else { identical(self, old self) }
+
+  gain = weight_of(@pieces[id].origin.species, size) - @pieces[id].weight()
+  if not @pieces[id].is_worn() or gain > @spare() { return false }
+  @pieces[id].size = size
+  true
+}
+
+// Starts a worn piece's child on a free hook, if she can carry it.
+pub fn Wardrobe.bud(edit self, parent_id: PieceId, hook: Hook, now: Minute) -> PieceId? {
+  require parent_id < @pieces.size
+  claim if result is none { identical(self, old self) }
+  claim if result is some(id) {
+    @pieces[id].origin.parent == parent_id and @pieces[id].place == :hook(hook)
+  }
+
+  parent = @pieces[parent_id]
+  is_light_enough = weight_of(parent.origin.species, bud_size) <= @spare()
+  if not parent.is_worn() or not @is_free(hook) or not is_light_enough { return none }
+
+  founder = parent.origin.founder
+  origin = Origin {
+    name: names.for_bud(@pieces[founder].origin.name, @family(founder).size),
+    species: parent.origin.species,
+    born: now,
+    parent: parent_id,
+    founder,
+    generation: parent.origin.generation + 1,
+  }
+
+  id = @pieces.size
+  @pieces.push(Piece { id, origin, place: :hook(hook), size: bud_size })
+  id
+}
+
+// She backs out of her shell, and all that she wore stays on it.
+pub fn Wardrobe.molt(edit self) {
+  claim @is_soft and @molts == old @molts + 1
+  claim @pieces == (old @pieces).map(after_molt)
+  claim every piece in @pieces { not piece.is_worn() }
+
+  @pieces = @pieces.map(after_molt)
+  @molts += 1
+  @is_soft = true
+}
+
+fn after_molt(piece: Piece) -> Piece {
+  if piece.place is :hook(hook) { Piece { ..piece, place: :old_shell(hook) } } else { piece }
+}
+
+// Her new shell sets, and whatever is still on the old one is left behind.
+pub fn Wardrobe.harden(edit self) {
+  claim not @is_soft and @pieces == (old @pieces).map(after_hardening)
+
+  @pieces = @pieces.map(after_hardening)
+  @is_soft = false
+}
+
+fn after_hardening(piece: Piece) -> Piece {
+  if piece.place is :old_shell(_) { Piece { ..piece, place: :gone(:left_on_shell) } } else { piece }
+}
