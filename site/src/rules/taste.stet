@@ -1,0 +1,54 @@
+// How she ranks pieces: by cover and protection, less burden, in her present surroundings.
+import ./piece { Growth, Piece }
+import ./species { Species }
+import ./tank { Surroundings }
+
+pub data Appraisal { cover: Int, protection: Int, burden: Int }
+
+pub fn Appraisal.score(self) -> Int { @cover + @protection - @burden }
+
+pub fn appraise(species: Species, size: Growth, around: Surroundings) -> Appraisal {
+  Appraisal {
+    cover: cover(species, size, around),
+    protection: species.sting * presence(size) * around.danger / 1000,
+    burden: species.density * size / 50 + species.drag * size * around.current / 2000,
+  }
+}
+
+// Cover counts for most where it matches the scenery, and where there's light to be seen by.
+fn cover(species: Species, size: Growth, around: Surroundings) -> Int {
+  blend = if around.scenery.tint == species.tint { 100 } else { 45 }
+  visibility = 50 + around.light / 2
+  species.spread * presence(size) * blend * visibility / 100_000
+}
+
+// Even a scrap breaks up her outline, so a new clipping can compete with a grown piece.
+fn presence(size: Growth) -> Int { 40 + size * 6 / 10 }
+
+pub fn score(piece: Piece, around: Surroundings) -> Int {
+  appraise(piece.origin.species, piece.size, around).score()
+}
+
+// Puts her favorite first. Pieces that tie stay in the order given.
+pub fn ranked(pieces: [Piece], around: Surroundings) -> List<Piece> {
+  claim is_permutation(result, pieces)
+  claim every i in 1..result.size { score(result[i - 1], around) >= score(result[i], around) }
+
+  pieces.sorted_by(piece => -score(piece, around))
+}
+
+// A piece never hides her worse for matching the scenery, never protects her less where there's
+// more danger, and is never easier to carry in a stronger current.
+pub proof fn surroundings_matter(species: Species, size: Growth, a: Surroundings, b: Surroundings) {
+  claim if b.scenery.tint == species.tint and a.light == b.light {
+    appraise(species, size, a).cover <= appraise(species, size, b).cover
+  }
+
+  claim if a.danger <= b.danger {
+    appraise(species, size, a).protection <= appraise(species, size, b).protection
+  }
+
+  claim if a.current <= b.current {
+    appraise(species, size, a).burden <= appraise(species, size, b).burden
+  }
+}

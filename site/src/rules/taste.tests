@@ -1,0 +1,32 @@
+import ./helpers { ids, wearing }
+
+const meadow = Surroundings { scenery: :meadow, light: 80, current: 50, danger: 20 }
+
+test "an appraisal, worked out by hand" {
+  // Cover is 5 × 70 × 0.9 / 10, protection is 5 × 70 × 0.2 / 10, and burden is 6 for the weight
+  // and 1.25 for the drag.
+  expect appraise(:breadcrumb, 50, meadow) == Appraisal { cover: 31, protection: 7, burden: 7 }
+  expect appraise(:breadcrumb, 50, meadow).score() == 31
+
+  // Against the wrong color, it gives 45% of the cover.
+  expect appraise(:breadcrumb, 50, Surroundings { ..meadow, scenery: :reef }).cover == 14
+}
+
+test "her ranking changes with her surroundings" {
+  pieces = wearing([(:kelp, :crown, 60), (:lettuce, :left_hip, 60), (:fire, :right_hip, 60)]).worn()
+  expect pieces.map(piece => score(piece, meadow)) == [13, 44, 13]
+  expect ids(ranked(pieces, meadow)) == [1, 0, 2]
+  expect ids(ranked(pieces, Surroundings { ..meadow, scenery: :kelp })) == [0, 1, 2]
+  expect ids(ranked(pieces, Surroundings { ..meadow, danger: 100 })) == [2, 1, 0]
+}
+
+test "in a tie she prefers the older piece" {
+  pieces = wearing([(:kelp, :crown, 60), (:kelp, :left_hip, 60)]).worn()
+  expect ids(ranked(pieces, meadow)) == [0, 1]
+  expect ranked([], meadow).is_empty()
+}
+
+test "kelp in a dark, strong current is more trouble than it's worth" {
+  rapids = Surroundings { scenery: :sand, light: 10, current: 100, danger: 25 }
+  expect appraise(:kelp, 100, rapids).score() == 22 - 43
+}
