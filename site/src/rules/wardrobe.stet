@@ -73,6 +73,10 @@ pub fn Wardrobe.is_free(self, hook: Hook) -> Bool {
   @pieces.all(piece => piece.place != :hook(hook))
 }
 
+pub fn Wardrobe.has_room_for(self, piece: Piece) -> Bool {
+  piece.weight() <= @spare() and Hook.all.any(hook => @is_free(hook))
+}
+
 pub fn Wardrobe.family(self, founder: PieceId) -> List<Piece> {
   @pieces.filter(piece => piece.origin.founder == founder)
 }
