@@ -1,0 +1,29 @@
+import ./helpers { wearing }
+import ./species { Species }
+import ./tank { Scenery }
+
+fn favorite_in(species: Species, tank: Tank) -> Scenery {
+  tank.scenery[favorite_spot(wearing([(species, :crown, 70)]).worn(), tank, 2)]
+}
+
+test "a bare crab hides in the grotto" { expect favorite_spot([], Tank {}, 0) == 4 }
+
+test "her outfit draws her to where it blends in and grows" {
+  expect favorite_in(:lettuce, Tank {}) == :meadow
+  expect favorite_in(:kelp, Tank {}) == :kelp
+  expect favorite_in(:dulse, Tank {}) == :reef
+  expect favorite_in(:tube, Tank {}) == :grotto
+}
+
+test "moving the lamp or the pump can change her mind" {
+  expect favorite_in(:tube, Tank { lamp_position: 1040, brightness: 100, pump_side: :right })
+    == :kelp
+  expect favorite_in(:fire, Tank {}) == :reef
+  expect favorite_in(:fire, Tank { lamp_position: 820, has_pufferfish: true }) == :sand
+}
+
+test "an appeal, worked out by hand" {
+  // The meadow has light 85 and current 52. Shelter is 5, the lettuce scores 60 - 13, and its
+  // comfort on her crown is 73.
+  expect appeal(wearing([(:lettuce, :crown, 70)]).worn(), Tank {}, 1) == 5 + 47 + 24
+}
