@@ -1,0 +1,149 @@
+// The crab's day, one small step at a time. The same world always takes the same step.
+import random
+import ./clock { minutes_per_hour }
+import ./dressing
+import ./growth
+import ./habits
+import ./piece { Piece, PieceId }
+import ./tank { Position, Spot, middle_of, spot_count }
+import ./world { Activity, World, molt_after }
+
+pub const step_minutes = 5
+
+// These are distances along the floor.
+pub const stride = 24
+const reach = 90
+const step_out_of_shell = 100
+const shell_slide = 85
+
+// These are in minutes.
+const sinking_time = 30
+const inspecting_time = 35
+const fastening_time = 20
+const molting_time = 55
+const stepping_out_time = 60
+const keepsake_time = 35
+
+pub fn step(edit world: World) {
+  world.now += step_minutes
+  if world.now % minutes_per_hour == 0 { pass_hour(edit world) }
+  if world.now < world.busy_until { return }
+
+  match world.activity {
+    :resting | :walking => choose_what_to_do(edit world)
+    :inspecting(id) => decide_on(edit world, id)
+    :molting => leave_shell(edit world)
+    :picking_over => pick_over_shell(edit world)
+  }
+}
+
+// Runs the tank until she's about to molt.
+pub fn skip_to_molt(edit world: World) {
+  while not world.is_molting() { step(edit world) }
+}
+
+// Her passengers rest at night, and while they're being moved from shell to shell.
+fn pass_hour(edit world: World) {
+  if not clock.is_daytime(world.now) or world.is_molting() { return }
+  var rng = random.stream(world.seed, world.now)
+  around = world.around()
+  for news in growth.pass_hour(edit world.wardrobe, around, world.now, edit rng) {
+    world.note(news)
+  }
+}
+
+fn begin(edit world: World, activity: Activity, minutes: Int) {
+  world.activity = activity
+  world.busy_until = world.now + minutes
+}
+
+fn choose_what_to_do(edit world: World) {
+  if world.now >= world.next_molt {
+    if walk_to(edit world, middle_of(favorite_spot(world))) {
+      begin(edit world, :molting, molting_time)
+    }
+  } else if world.wardrobe.on_sand().first() is some(clipping) {
+    fetch(edit world, clipping)
+  } else if clock.is_daytime(world.now) {
+    settle(edit world)
+  } else {
+    _ = walk_to(edit world, middle_of(prowling_spot(world)))
+  }
+}
+
+pub fn favorite_spot(world: World) -> Spot {
+  habits.favorite_spot(world.wardrobe.worn(), world.tank, world.spot())
+}
+
+// The dark hides her anywhere, so she wanders somewhere new every three hours.
+fn prowling_spot(world: World) -> Spot {
+  var rng = random.stream(world.seed, (world.now + minutes_per_hour) / (3 * minutes_per_hour))
+  rng.below(spot_count)
+}
+
+// Takes one stride, and returns whether she was there already.
+fn walk_to(edit world: World, goal: Position) -> Bool {
+  has_arrived = world.position == goal
+  world.position += (goal - world.position).clamp(-stride, stride)
+  world.activity = if has_arrived { :resting } else { :walking }
+  has_arrived
+}
+
+// The diary mentions her spot only when it's a different one from last time.
+fn settle(edit world: World) {
+  if not walk_to(edit world, middle_of(favorite_spot(world))) { return }
+  scenery = world.around().scenery
+  last_time = world.diary.last_where(entry => entry.news is :settled(_))
+  if last_time?.news != :settled(scenery) { world.note(:settled(scenery)) }
+}
+
+fn fetch(edit world: World, clipping: Piece) {
+  :sand(position) = clipping.place else return
+  if (position - world.position).abs() > reach {
+    _ = walk_to(edit world, position)
+  } else if clipping.age(world.now) < sinking_time {
+    world.activity = :resting
+  } else {
+    begin(edit world, :inspecting(clipping.id), inspecting_time)
+  }
+}
+
+fn decide_on(edit world: World, id: PieceId) {
+  begin(edit world, :resting, fastening_time)
+
+  // Only a save that was edited by hand could name a piece that isn't there.
+  if world.wardrobe.pieces.get(id)?.is_loose() != true { return }
+
+  (around, daylight) = (world.around(), world.daylight())
+  verdict = dressing.try_on(edit world.wardrobe, id, around, daylight)
+  world.note(match verdict {
+    :fastened => :fastened(id, world.wardrobe.pieces[id].hook() else panic("it was fastened"))
+    :swapped_for(outranked) => :swapped(id, outranked)
+    :not_worth_it => :not_worth_it(id)
+    :no_room => :no_room(id)
+  })
+}
+
+// She steps toward the middle of the tank, but stays in the same spot.
+fn leave_shell(edit world: World) {
+  direction = if world.position > tank.width / 2 { -1 } else { 1 }
+  world.wardrobe.molt()
+  world.shell_position = (world.position - direction * shell_slide).clamp(0, tank.width)
+  world.position += direction * step_out_of_shell
+  world.next_molt = molt_after(world.now)
+  world.note(:molted)
+  begin(edit world, :picking_over, stepping_out_time)
+}
+
+fn pick_over_shell(edit world: World) {
+  (around, daylight) = (world.around(), world.daylight())
+  if dressing.carry_over(edit world.wardrobe, around, daylight) is some(id) {
+    world.note(:carried_over(id))
+    begin(edit world, :picking_over, keepsake_time)
+    return
+  }
+
+  world.note(:hardened(world.wardrobe.worn().size, world.wardrobe.on_old_shell().size))
+  world.wardrobe.harden()
+  begin(edit world, :resting, stepping_out_time)
+}

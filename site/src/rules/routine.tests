@@ -1,0 +1,111 @@
+import json
+import ./hooks { Hook }
+import ./news { News }
+import ./species { Percent, Species }
+import ./tank { Side }
+
+fn run_hours(edit world: World, hours: Int) {
+  for _ in 0..hours * 12 { step(edit world) }
+}
+
+fn finish_molt(edit world: World) {
+  while world.is_molting() { step(edit world) }
+}
+
+fn all_news(world: World) -> List<News> { world.diary.map(entry => entry.news) }
+
+test "she walks to the spot that suits her outfit, and the diary says so once" {
+  var world = World(1)
+  run_hours(edit world, 3)
+  expect world.position == middle_of(1) and world.activity == :resting
+  expect all_news(world) == [:moved_in, :settled(:meadow)]
+}
+
+test "she fetches a clipping from across the tank, and comes back wearing it" {
+  var world = World(1)
+  expect world.offer(:tube, 1200) == 2
+  run_hours(edit world, 2)
+  expect world.activity == :inspecting(2) and world.around().scenery == :grotto
+  run_hours(edit world, 4)
+  expect world.wardrobe.pieces[2].is_worn() and world.spot() == 1
+}
+
+test "only six clippings can wait on the sand" {
+  var world = World(1)
+  for _ in 0..6 { expect world.offer(:dulse, world.within_reach()) is not none }
+  expect world.offer(:dulse, 600) is none
+  run_hours(edit world, 8)
+  expect world.wardrobe.on_sand().is_empty()
+}
+
+test "nothing grows at night" {
+  var world = World(1)
+  world.now = 22 * 60 + 5
+  before = copy world.wardrobe
+  run_hours(edit world, 6)
+  expect world.wardrobe == before
+  run_hours(edit world, 1)
+  expect world.wardrobe != before
+}
+
+test "she molts every third morning, and picks over her old shell without leaving her spot" {
+  var world = World(1)
+  skip_to_molt(edit world)
+  expect clock.date_text(world.now) == "Day 4, 09:00"
+  spot = world.spot()
+  finish_molt(edit world)
+  expect world.wardrobe.molts == 1 and not world.wardrobe.is_soft and world.spot() == spot
+  expect world.wardrobe.pieces[0].molts_survived == 1
+  expect clock.date_text(world.next_molt) == "Day 7, 09:00"
+}
+
+test "a clipping that's offered during a molt waits until it's over" {
+  var world = World(1)
+  skip_to_molt(edit world)
+  id = world.offer(:lettuce, world.within_reach()) else panic("there's room")
+  finish_molt(edit world)
+  expect world.wardrobe.pieces[id].is_loose()
+  run_hours(edit world, 3)
+  expect world.wardrobe.pieces[id].is_worn() and world.wardrobe.pieces[id].molts_survived == 0
+}
+
+type Play =
+  | offer(Species, Position)
+  | move_lamp(Position, Percent)
+  | set_pump(Side, Percent)
+  | swap_scenery(Spot, Spot)
+  | toggle_pufferfish
+  | wait(steps: u8)
+  | skip
+
+fn play(edit world: World, move: Play) {
+  match move {
+    :offer(species, position) => _ = world.offer(species, position)
+    :move_lamp(position, level) =>
+      (world.tank.lamp_position, world.tank.brightness) = (position, level)
+    :set_pump(side, power) => (world.tank.pump_side, world.tank.pump_power) = (side, power)
+    :swap_scenery(a, b) => world.tank.scenery.swap(a, b)
+    :toggle_pufferfish => world.tank.has_pufferfish = not world.tank.has_pufferfish
+    :wait(steps) => for _ in 0..steps { step(edit world) }
+    :skip => skip_to_molt(edit world)
+  }
+}
+
+test "however the game is played, it keeps its rules and can be saved" (
+  seed: u32,
+  moves: List<Play>,
+) {
+  set_time_limit(120s)
+  var world = World(seed)
+  for move in moves {
+    before = copy world.wardrobe.pieces
+    play(edit world, move)
+    worn = world.wardrobe.worn()
+    expect Hook.all.all(hook => worn.count(piece => piece.place == :hook(hook)) <= 1)
+    expect worn.sum(piece => piece.size * piece.origin.species.density) <= world.wardrobe.limit()
+    expect before.all(piece => world.wardrobe.pieces[piece.id].origin == piece.origin)
+    expect world.wardrobe.is_soft == (world.activity == :picking_over)
+  }
+
+  expect json.try_decode<World>(json.encode(world)) == world
+}

@@ -1,0 +1,86 @@
+// Everything that's saved, and what the player can do to it. routine.stet has what the crab does.
+import json { Json }
+import ./clock { Minute, minutes_per_day, minutes_per_hour }
+import ./hooks { Hook }
+import ./news { News }
+import ./piece { Growth, PieceId }
+import ./species { Species }
+import ./tank { Position, Spot, Surroundings, Tank }
+import ./wardrobe { Wardrobe }
+
+pub const most_on_sand = 6
+const diary_length = 60
+const days_between_molts = 3
+const molting_hour = 9
+
+pub type Activity = resting | walking | inspecting(PieceId) | molting | picking_over
+
+pub data Entry { at: Minute, news: News }
+
+pub data World {
+  seed: u32,
+  now: Minute = 8 * minutes_per_hour,
+  tank: Tank = Tank {},
+  wardrobe: Wardrobe = Wardrobe(),
+  position: Position = tank.middle_of(2),
+  activity: Activity = :resting,
+  // She doesn't begin anything else until this time.
+  busy_until: Minute = 0,
+  next_molt: Minute = molt_after(0),
+  // Where she last molted.
+  shell_position: Position = 0,
+  // The newest entry is last.
+  diary: List<Entry> = [],
+}
+
+pub Activity is Json
+pub Entry is Json
+pub World is Json
+
+// She arrives with two passengers from her home reef.
+pub fn World.new(seed: u32) -> World {
+  var world = World { seed }
+  world.arrive_with(:lettuce, :left_shoulder, 55)
+  world.arrive_with(:fire, :right_brow, 45)
+  world.note(:moved_in)
+  world
+}
+
+fn World.arrive_with(edit self, species: Species, hook: Hook, size: Growth) {
+  id = @wardrobe.add_clipping(species, @position, @now)
+  _ = @wardrobe.fasten(id, hook)
+  _ = @wardrobe.resize(id, size)
+}
+
+// She molts in the morning, every third day.
+pub fn molt_after(now: Minute) -> Minute {
+  (now / minutes_per_day + days_between_molts) * minutes_per_day + molting_hour * minutes_per_hour
+}
+
+pub fn World.spot(self) -> Spot { tank.spot_at(@position) }
+
+// Her present surroundings.
+pub fn World.around(self) -> Surroundings {
+  if clock.is_daytime(@now) { @daylight() } else { @tank.by_night(@spot()) }
+}
+
+pub fn World.daylight(self) -> Surroundings { @tank.by_day(@spot()) }
+
+pub fn World.is_molting(self) -> Bool { @activity is :molting | :picking_over }
+
+pub fn World.note(edit self, news: News) {
+  @diary.push(Entry { at: @now, news })
+  if @diary.size > diary_length { _ = @diary.remove(0) }
+}
+
+// Drops a clipping into the tank, unless too many are lying there already.
+pub fn World.offer(edit self, species: Species, position: Position) -> PieceId? {
+  if @wardrobe.on_sand().size >= most_on_sand { return none }
+  @wardrobe.add_clipping(species, position.clamp(70, tank.width - 70), @now)
+}
+
+// A place within her reach, for a clipping that wasn't aimed. Each lands apart from the last few.
+pub fn World.within_reach(self) -> Position {
+  offsets = [85, -85, 50, -50, 15, -20]
+  (@position + offsets[@wardrobe.pieces.size % offsets.size]).clamp(0, tank.width)
+}
