@@ -1,4 +1,4 @@
-import test_tabs { css, open_tab }
+import test_tabs { css, open_tab, wait }
 
 with test_tabs
 
@@ -9,4 +9,15 @@ test "each species is drawn in its own color" {
   expect lettuce.g > lettuce.r and lettuce.g > lettuce.b
   fire = tab.color_at(css(".swatch:nth-of-type(7)"), 64.0, 100.0)
   expect fire.r > 2 * fire.g and fire.r > 2 * fire.b
+}
+
+test "the clock runs, and the tank goes dark at night" {
+  tab = open_tab("/")
+  tab.set_frame_rate(4)
+  expect tab.texts(css(".date")) == ["Day 1, 08:00"]
+  wait(1s)
+  by_day = tab.color_at(css("#tank"), 300.0, 100.0)
+  wait(39s)
+  expect tab.texts(css(".date")) == ["Day 2, 00:00"]
+  expect tab.color_at(css("#tank"), 300.0, 100.0).g < by_day.g * 2 / 3
 }

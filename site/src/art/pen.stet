@@ -89,3 +89,11 @@ pub fn fill_with_gradient(pen: Pen, from: Point, to: Point, colors: [Text]) {
 
   pen.fill_style = gradient
 }
+
+// Gives a canvas as many pixels as it covers on the screen, up to twice its size in CSS pixels.
+pub fn sharpen(canvas: HTMLCanvasElement, height_to_width: F64) {
+  width = F64(canvas.client_width) * min(window.device_pixel_ratio, 2.0)
+  if canvas.width == width.to_int_clamped(1, 4000) { return }
+  canvas.width = width.to_int_clamped(1, 4000)
+  canvas.height = (F64(canvas.width) * height_to_width).to_int_clamped(1, 4000)
+}

@@ -1,0 +1,34 @@
+// The canvas that shows the tank, and the frame loop that runs the game.
+import browser
+import ./art/pen
+import ./art/scene { Scene }
+import ./art/water
+import ./game
+
+// A hidden tab gets no frames, so a longer gap than this counts as this long.
+const longest_frame_ms = 250.0
+
+pub view Aquarium() {
+  <canvas
+    id="tank"
+    width="1200"
+    height="600"
+    role="img"
+    aria-label="The tank"
+    on.mount={await animate(element)}
+  ></canvas>
+}
+
+fn animate(canvas: HTMLCanvasElement) {
+  var scene = Scene(game.world)
+  var last_frame = await Window.next_frame()
+  loop {
+    now = await Window.next_frame()
+    seconds = min(now - last_frame, longest_frame_ms) / 1000.0
+    last_frame = now
+    game.pass_time(seconds)
+    scene.follow(game.world, seconds)
+    pen.sharpen(canvas, water.height / water.width)
+    scene.draw(pen.for_canvas(canvas, water.width) else return, game.world)
+  }
+}
