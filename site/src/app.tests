@@ -1,4 +1,4 @@
-import test_tabs { css, open_tab, wait }
+import test_tabs { BrowserTab, TestColor, css, open_tab, wait }
 
 with test_tabs
 
@@ -20,4 +20,23 @@ test "the clock runs, and the tank goes dark at night" {
   wait(39s)
   expect tab.texts(css(".date")) == ["Day 2, 00:00"]
   expect tab.color_at(css("#tank"), 300.0, 100.0).g < by_day.g * 2 / 3
+}
+
+// The color of the tank at a point in its own units, which are 1200 across.
+fn tank_color(tab: BrowserTab, x: F64, y: F64) -> TestColor {
+  scale = tab.bounding_box(css("#tank")).width / 1200.0
+  tab.color_at(css("#tank"), x * scale, y * scale)
+}
+
+fn is_shell(color: TestColor) -> Bool {
+  color.r > 170 and color.r > color.g + 40 and color.g > color.b
+}
+
+test "she walks from the open sand to the meadow" {
+  tab = open_tab("/")
+  tab.set_frame_rate(10)
+  wait(100ms)
+  expect is_shell(tank_color(tab, 555.0, 500.0)) and not is_shell(tank_color(tab, 335.0, 500.0))
+  wait(4s)
+  expect is_shell(tank_color(tab, 335.0, 500.0)) and not is_shell(tank_color(tab, 555.0, 500.0))
 }

@@ -37,7 +37,7 @@ fn draw_ridge(pen: Pen, level: F64, swell: F64, phase: F64, color: Str) {
 
 // A veil of water sets the scenery back, and a bank of sand buries its feet.
 pub fn draw_foreground(pen: Pen) {
-  pen.fill_style = "rgb(24 112 136 / 0.2)"
+  pen.fill_style = "rgb(24 112 136 / 0.1)"
   pen.fill_rect(0, 0, width, height)
   trace_ridge(pen, horizon + 7.0, 5.0, 2.0)
   fill_with_gradient(pen, at(0.0, horizon - 10.0), at(0.0, height), [
