@@ -1,7 +1,11 @@
 // The whole tank, from back to front.
+import browser
+import ../rules/tank
 import ../rules/world { World }
 import ./ambience { Ambience, flow_at }
 import ./crab
+import ./husk { Husk }
+import ./passengers { Anchor, Passengers }
 import ./pen { Pen, placed }
 import ./point { at }
 import ./puppet { Puppet }
@@ -9,7 +13,13 @@ import ./scenery
 import ./water
 
 // What the picture has to remember from one frame to the next.
-pub type Scene { seconds: F64 = 0.0, ambience: Ambience, puppet: Puppet }
+pub type Scene {
+  seconds: F64 = 0.0,
+  ambience: Ambience,
+  puppet: Puppet,
+  husk: Husk = Husk {},
+  passengers: Passengers = Passengers(),
+}
 
 pub fn Scene.new(world: World) -> Scene {
   Scene { ambience: Ambience(world), puppet: Puppet(world) }
@@ -18,7 +28,9 @@ pub fn Scene.new(world: World) -> Scene {
 pub fn Scene.follow(edit self, world: World, seconds: F64) {
   @seconds += seconds
   @ambience.follow(world, seconds)
-  @puppet.follow(world, none, seconds)
+  @puppet.follow(world, @passengers.handled(), seconds)
+  @husk.follow(world, @puppet, seconds)
+  @passengers.follow(world, @puppet, @husk, seconds)
 }
 
 pub fn Scene.draw(self, pen: Pen, world: World) {
@@ -29,8 +41,8 @@ pub fn Scene.draw(self, pen: Pen, world: World) {
   water.draw_pump(pen, world.tank.pump_side, F64(world.tank.pump_power) / 100.0, @seconds)
   water.draw_gloom(pen, lamp_x, glow, 0.36)
   water.draw_rays(pen, lamp_x, glow, @seconds)
-  placed(pen, @puppet.center(), 0.0, @puppet.scale, () => crab.draw_body(pen, @puppet.pose))
-  placed(pen, @puppet.center(), 0.0, @puppet.scale, () => crab.draw_face(pen, @puppet.pose))
+  @draw_husk(pen, world)
+  @draw_crab(pen, world)
 
   // She gets only this lighter wash of the gloom, so that she can be seen even at night.
   water.draw_gloom(pen, lamp_x, glow, 0.28)
@@ -45,4 +57,26 @@ fn Scene.draw_scenery(self, pen: Pen, world: World) {
       scenery.draw(pen, kind, flow_at(world.tank, spot), @seconds)
     })
   }
+}
+
+fn Scene.draw_husk(self, pen: Pen, world: World) {
+  if @husk.opacity <= 0.0 { return }
+  placed(pen, @husk.center(), 0.0, @husk.scale, () => {
+    pen.global_alpha = @husk.opacity
+    crab.draw_husk(pen)
+  })
+
+  for hook in crab.back_to_front { @draw_pieces(pen, world, anchor => anchor == :husk(hook)) }
+}
+
+fn Scene.draw_crab(self, pen: Pen, world: World) {
+  placed(pen, @puppet.center(), 0.0, @puppet.scale, () => crab.draw_body(pen, @puppet.pose))
+  for hook in crab.back_to_front { @draw_pieces(pen, world, anchor => anchor == :hook(hook)) }
+  placed(pen, @puppet.center(), 0.0, @puppet.scale, () => crab.draw_face(pen, @puppet.pose))
+  @draw_pieces(pen, world, anchor => anchor is :claw(_) | :sand(_) | :adrift)
+}
+
+fn Scene.draw_pieces(self, pen: Pen, world: World, is_chosen: fn(Anchor) -> Bool) {
+  flow = 0.7 * flow_at(world.tank, tank.spot_at(@puppet.x.to_int_clamped(0, tank.width)))
+  @passengers.draw(pen, @puppet.scale, flow, @seconds, is_chosen)
 }
