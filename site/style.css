@@ -51,10 +51,3 @@
   display: grid;
   gap: 10px;
 }
-
-#tank {
-  display: block;
-  width: 100%;
-  aspect-ratio: 2;
-  border-radius: 14px;
-}

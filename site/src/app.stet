@@ -1,8 +1,9 @@
+import widgets/toasts
+import widgets/tooltips
 import ./aquarium { Aquarium }
 import ./game
 import ./rules/clock
-import ./rules/species { Species }
-import ./swatch { Swatch }
+import ./tray { Tray }
 
 view Page() {
   <div class="game dark">
@@ -13,10 +14,10 @@ view Page() {
     <main>
       <div class="stage">
         <Aquarium/>
-        <div>
-          for species in Species.all { <Swatch species={species}/> }
-        </div>
+        <Tray/>
       </div>
     </main>
+    <toasts.ToastList/>
+    <tooltips.Tooltips/>
   </div>
 }

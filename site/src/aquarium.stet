@@ -9,14 +9,21 @@ import ./game
 const longest_frame_ms = 250.0
 
 pub view Aquarium() {
-  <canvas
-    id="tank"
-    width="1200"
-    height="600"
-    role="img"
-    aria-label="The tank"
-    on.mount={await animate(element)}
-  ></canvas>
+  <figure>
+    <canvas
+      id="tank"
+      width="1200"
+      height="600"
+      role="img"
+      aria-label="The tank"
+      on.mount={await animate(element)}
+    ></canvas>
+    <figcaption role="status">
+      if game.world.diary.last() is some(entry) {
+        {entry.news.sentence(game.world.wardrobe.pieces)}
+      }
+    </figcaption>
+  </figure>
 }
 
 fn animate(canvas: HTMLCanvasElement) {

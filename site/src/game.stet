@@ -1,5 +1,8 @@
 // The world that's being played, and the passing of its time.
+import widgets/toasts
 import ./rules/routine
+import ./rules/species { Species }
+import ./rules/tank { Position }
 import ./rules/world { World }
 
 // At normal speed, a day in the tank takes just under a minute.
@@ -15,5 +18,12 @@ pub fn pass_time(seconds: F64) {
   while @step_progress >= 1.0 {
     @step_progress -= 1.0
     routine.step(edit @world)
+  }
+}
+
+// Drops a clipping at a place along the tank, or else beside her.
+pub fn offer(species: Species, position: Position? = none) {
+  if @world.offer(species, position else @world.within_reach()) is none {
+    toasts.show("The sand is full. Let her look at those first.", kind: :warning)
   }
 }

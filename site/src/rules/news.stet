@@ -1,7 +1,7 @@
 // The things that happen to her and her passengers, which the diary records.
 import json { Json }
 import ./hooks { Hook }
-import ./piece { PieceId }
+import ./piece { Piece, PieceId }
 import ./tank { Scenery }
 
 pub type News =
@@ -19,3 +19,32 @@ pub type News =
   | hardened(kept: Int, left: Int)
 
 pub News is Json
+
+pub fn News.sentence(self, pieces: [Piece]) -> Text {
+  match self {
+    :moved_in => "She has moved in with two passengers, and plenty of bare hooks."
+    :fastened(id, hook) => "She fastened {introduce(id, pieces)} to her {hook.label}."
+    :swapped(id, outranked) =>
+      "She took off {name(outranked, pieces)} to make room for {introduce(id, pieces)}."
+    :not_worth_it(id) => "She let {introduce(id, pieces)} go: it’s more burden than help here."
+    :no_room(id) => "She let {introduce(id, pieces)} go: there’s no room, and nothing she’d trade."
+    :budded(id) => "{parent_name(id, pieces)} spread to a new hook. Welcome, {name(id, pieces)}!"
+    :overgrew(id, loser) => "{name(id, pieces)} sprouted, and smothered {introduce(loser, pieces)}."
+    :withered(id) => "{introduce(id, pieces)} withered away."
+    :settled(scenery) => "She has settled in the {scenery.label.lower_ascii()} for the day."
+    :molted => "She has molted! Her whole outfit is still on the old shell."
+    :carried_over(id) => "She carried {introduce(id, pieces)} over to her new shell."
+    :hardened(0, 0) => "Her new shell has set. There was nothing to carry over."
+    :hardened(kept, left) =>
+      "Her new shell has set. She kept {kept.with_noun("piece", "pieces")}, and left {left} behind."
+  }
+}
+
+// Only a save that was edited by hand could name a piece that isn't there.
+fn name(id: PieceId, pieces: [Piece]) -> Text { pieces.get(id)?.origin.name else "a piece" }
+
+fn parent_name(id: PieceId, pieces: [Piece]) -> Text {
+  name(pieces.get(id)?.origin.parent else id, pieces)
+}
+
+fn introduce(id: PieceId, pieces: [Piece]) -> Text { pieces.get(id)?.title() else "a piece" }

@@ -48,6 +48,9 @@ pub fn grams_text(weight: Int) -> Text { "{(F64(weight) / 100.0).to_fixed(1)} g"
 
 pub fn Piece.weight(self) -> Int { weight_of(@origin.species, @size) }
 
+// Such as "Mabel the sea lettuce".
+pub fn Piece.title(self) -> Text { "{@origin.name} the {@origin.species.label.lower_ascii()}" }
+
 pub fn Piece.age(self, now: Minute) -> Int { now - @origin.born }
 
 pub fn Piece.is_worn(self) -> Bool { @place is :hook(_) }

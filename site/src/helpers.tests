@@ -1,0 +1,25 @@
+import test_tabs { BrowserTab, TestColor, css, open_tab }
+
+// Opens the page with few frames a second, so that long waits are quick.
+pub fn open_game() -> BrowserTab {
+  tab = open_tab("/")
+  tab.set_frame_rate(5)
+  tab
+}
+
+pub fn caption(tab: BrowserTab) -> Text { tab.texts(css("figcaption")).join("") }
+
+// Moves the pointer to a point in the tank's own units, which are 1200 across.
+pub fn point_in_tank(tab: BrowserTab, x: F64, y: F64) {
+  scale = tab.bounding_box(css("#tank")).width / 1200.0
+  tab.point_at(css("#tank"), x * scale, y * scale)
+}
+
+pub fn tank_color(tab: BrowserTab, x: F64, y: F64) -> TestColor {
+  scale = tab.bounding_box(css("#tank")).width / 1200.0
+  tab.color_at(css("#tank"), x * scale, y * scale)
+}
+
+pub fn is_shell(color: TestColor) -> Bool {
+  color.r > 170 and color.r > color.g + 40 and color.g > color.b
+}

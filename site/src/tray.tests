@@ -1,0 +1,77 @@
+import test_tabs { BrowserTab, becomes_true, css, wait }
+import ./helpers { caption, is_shell, open_game, point_in_tank, tank_color }
+
+with test_tabs
+
+fn pick_up_kelp(tab: BrowserTab) {
+  tab.point_at("Offer Sugar kelp", 30.0, 30.0)
+  tab.pointer_down()
+  point_in_tank(tab, 1000.0, 300.0)
+}
+
+fn expect_no_offer(tab: BrowserTab) {
+  expect tab.count(css(".held")) == 0
+  expect not becomes_true(8s, () => caption(tab).contains("Pearl"))
+}
+
+test "each clipping shows its own color and needs" {
+  tab = open_game()
+  expect tab.texts(css(".clipping .light-level"))[..2] == ["light 85", "light 60"]
+  expect tab.texts(css(".clipping .current-level"))[..2] == ["current 40", "current 80"]
+  lettuce = tab.color_at(css(".clipping:nth-child(1) .swatch"), 29.0, 29.0)
+  expect lettuce.g > lettuce.r and lettuce.g > lettuce.b
+  fire = tab.color_at(css(".clipping:nth-child(7) .swatch"), 29.0, 45.0)
+  expect fire.r > 2 * fire.g and fire.r > 2 * fire.b
+}
+
+test "she puts on a clipping that's clicked" {
+  tab = open_game()
+  tab.click("Offer Sugar kelp")
+  wait(3500ms)
+  expect caption(tab) == "She fastened Pearl the sugar kelp to her left knee."
+}
+
+test "she walks to a clipping that's dragged into the tank, and just one is dropped" {
+  tab = open_game()
+  pick_up_kelp(tab)
+  expect tab.count(css(".held")) == 1
+  tab.pointer_up()
+  expect becomes_true(6s, () => caption(tab).contains("Pearl the sugar kelp"))
+  expect is_shell(tank_color(tab, 867.0, 500.0))
+  expect not becomes_true(8s, () => caption(tab).contains("Hugo"))
+}
+
+test "a drag that's taken back to the tray offers nothing" {
+  tab = open_game()
+  pick_up_kelp(tab)
+  tab.point_at("Offer Sugar kelp", 30.0, 30.0)
+  tab.pointer_up()
+  expect_no_offer(tab)
+}
+
+test "Escape cancels a drag" {
+  tab = open_game()
+  pick_up_kelp(tab)
+  tab.press("escape")
+  tab.pointer_up()
+  expect_no_offer(tab)
+}
+
+test "the keyboard and the mouse both still work after a canceled drag" {
+  tab = open_game()
+  pick_up_kelp(tab)
+  tab.press("escape")
+  tab.pointer_up()
+  tab.press_in("Offer Red dulse", "enter")
+  tab.click("Offer Crumb sponge")
+  expect becomes_true(6s, () => caption(tab).contains("Pearl the red dulse"))
+  expect becomes_true(6s, () => caption(tab).contains("Hugo the crumb sponge"))
+}
+
+test "a seventh clipping is refused while six are waiting" {
+  tab = open_game()
+  for _ in 0..6 { tab.click("Offer Red dulse") }
+  expect tab.count(css(".toast")) == 0
+  tab.click("Offer Red dulse")
+  expect tab.has_text(css(".toast"), "The sand is full.")
+}
