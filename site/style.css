@@ -47,7 +47,32 @@
   font-size: 1.6rem;
 }
 
-.stage {
+.stage, .sidebar {
   display: grid;
+  grid-template-columns: minmax(0, 1fr);
+  align-items: start;
   gap: 10px;
+}
+
+.panel {
+  padding: 10px 14px 12px;
+  border: 1px solid var(--border);
+  border-radius: 14px;
+  background: var(--card);
+}
+
+.panel > header {
+  display: flex;
+  align-items: center;
+  justify-content: space-between;
+  gap: 12px;
+}
+
+.game :is(h1, h2, h3) { margin-block: 0 }
+.panel h2 { font-size: 1.1rem }
+
+@media (max-width: 1100px) {
+  .game { padding: 0 10px 20px }
+  .game > main { grid-template-columns: minmax(0, 1fr) }
+  .sidebar { grid-template-columns: repeat(auto-fit, minmax(min(340px, 100%), 1fr)) }
 }

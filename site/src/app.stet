@@ -1,8 +1,10 @@
 import widgets/toasts
 import widgets/tooltips
 import ./aquarium { Aquarium }
+import ./controls { Controls }
 import ./game
 import ./rules/clock
+import ./spots { Spots }
 import ./tray { Tray }
 
 view Page() {
@@ -14,7 +16,11 @@ view Page() {
     <main>
       <div class="stage">
         <Aquarium/>
+        <Spots/>
         <Tray/>
+      </div>
+      <div class="sidebar">
+        <Controls/>
       </div>
     </main>
     <toasts.ToastList/>

@@ -1,4 +1,5 @@
 figure {
+  position: relative;
   margin: 0;
   overflow: hidden;
   border: 1px solid var(--border);
@@ -10,6 +11,14 @@ canvas {
   display: block;
   width: 100%;
   aspect-ratio: 2;
+}
+
+.lamp-rail {
+  position: absolute;
+  inset: 0 0 auto;
+  aspect-ratio: 14;
+  cursor: ew-resize;
+  touch-action: none;
 }
 
 figcaption {

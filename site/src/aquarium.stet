@@ -4,11 +4,20 @@ import ./art/pen
 import ./art/scene { Scene }
 import ./art/water
 import ./game
+import ./rules/tank { Tank }
 
 // A hidden tab gets no frames, so a longer gap than this counts as this long.
 const longest_frame_ms = 250.0
 
+// The lamp stays clear of the walls, and moves by the same steps as its slider.
+fn slide_lamp(event: PointerEvent) {
+  tens = (event.x / event.width * water.width / 10.0).round().to_int_clamped(6, 114)
+  game.arrange(Tank { ..game.world.tank, lamp_position: tens * 10 })
+}
+
 pub view Aquarium() {
+  var is_sliding = false
+
   <figure>
     <canvas
       id="tank"
@@ -18,6 +27,17 @@ pub view Aquarium() {
       aria-label="The tank"
       on.mount={await animate(element)}
     ></canvas>
+    <div
+      class="lamp-rail"
+      data-tip="Drag the lamp along its rail"
+      on.pointerdown={
+        @is_sliding = event.button == 0
+        if @is_sliding { slide_lamp(event) }
+      }
+      on.pointermove={if @is_sliding { slide_lamp(event) }}
+      on.pointerup={@is_sliding = false}
+      on.pointercancel={@is_sliding = false}
+    ></div>
     <figcaption role="status">
       if game.world.diary.last() is some(entry) {
         {entry.news.sentence(game.world.wardrobe.pieces)}

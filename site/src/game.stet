@@ -2,7 +2,7 @@
 import widgets/toasts
 import ./rules/routine
 import ./rules/species { Species }
-import ./rules/tank { Position }
+import ./rules/tank { Position, Tank }
 import ./rules/world { World }
 
 // At normal speed, a day in the tank takes just under a minute.
@@ -27,3 +27,5 @@ pub fn offer(species: Species, position: Position? = none) {
     toasts.show("The sand is full. Let her look at those first.", kind: :warning)
   }
 }
+
+pub fn arrange(tank: Tank) { @world.tank = tank }

@@ -12,7 +12,7 @@ pub fn caption(tab: BrowserTab) -> Text { tab.texts(css("figcaption")).join("") 
 // Moves the pointer to a point in the tank's own units, which are 1200 across.
 pub fn point_in_tank(tab: BrowserTab, x: F64, y: F64) {
   scale = tab.bounding_box(css("#tank")).width / 1200.0
-  tab.point_at(css("#tank"), x * scale, y * scale)
+  tab.point_at(css("figure"), 1.0 + x * scale, 1.0 + y * scale)
 }
 
 pub fn tank_color(tab: BrowserTab, x: F64, y: F64) -> TestColor {

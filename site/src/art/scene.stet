@@ -8,6 +8,7 @@ import ./husk { Husk }
 import ./passengers { Anchor, Passengers }
 import ./pen { Pen, placed }
 import ./point { at }
+import ./pufferfish { Pufferfish }
 import ./puppet { Puppet }
 import ./scenery
 import ./water
@@ -19,6 +20,7 @@ pub type Scene {
   puppet: Puppet,
   husk: Husk = Husk {},
   passengers: Passengers = Passengers(),
+  pufferfish: Pufferfish = Pufferfish {},
 }
 
 pub fn Scene.new(world: World) -> Scene {
@@ -31,6 +33,7 @@ pub fn Scene.follow(edit self, world: World, seconds: F64) {
   @puppet.follow(world, @passengers.handled(), seconds)
   @husk.follow(world, @puppet, seconds)
   @passengers.follow(world, @puppet, @husk, seconds)
+  @pufferfish.follow(world.tank.has_pufferfish, @puppet.x, seconds)
 }
 
 pub fn Scene.draw(self, pen: Pen, world: World) {
@@ -41,6 +44,7 @@ pub fn Scene.draw(self, pen: Pen, world: World) {
   water.draw_pump(pen, world.tank.pump_side, F64(world.tank.pump_power) / 100.0, @seconds)
   water.draw_gloom(pen, lamp_x, glow, 0.36)
   water.draw_rays(pen, lamp_x, glow, @seconds)
+  @pufferfish.draw(pen)
   @draw_husk(pen, world)
   @draw_crab(pen, world)
 

@@ -34,8 +34,8 @@ fn Sprig.color(self) -> Color {
   color = healthy_color(@species)
   Color {
     hue: color.hue,
-    saturation: color.saturation * (1.0 - 0.65 * @pallor) * (1.0 - 0.3 * @haze),
-    lightness: mix(mix(color.lightness, 70.0, 0.6 * @pallor), 24.0, @haze),
+    saturation: color.saturation * (1.0 - 0.7 * @pallor) * (1.0 - 0.3 * @haze),
+    lightness: mix(mix(color.lightness, 52.0, @pallor), 24.0, @haze),
   }
 }
 

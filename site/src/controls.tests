@@ -1,0 +1,62 @@
+import test_tabs { BrowserTab, becomes_true, css, wait }
+import ./helpers { caption, open_game, point_in_tank, tank_color }
+
+with test_tabs
+
+fn levels(tab: BrowserTab, selector: Str) -> Text {
+  tab.texts(css(selector)).map(text => (text.cut(' ').1 else "").replace(" ,", ",")).join(" ")
+}
+
+fn lights(tab: BrowserTab) -> Text { levels(tab, ".spot .light-level") }
+
+fn currents(tab: BrowserTab) -> Text { levels(tab, ".spot .current-level") }
+
+test "the sliders and the pump's side change each spot's light and current" {
+  tab = open_game()
+  expect lights(tab) == "52 85 70 40 11" and currents(tab) == "80 52 41 38 28"
+  tab.type("Lamp position", "1040")
+  tab.type("Brightness", "100")
+  tab.type("Pump power", "100")
+  tab.click("Pump on the right")
+  expect lights(tab) == "17 20 45 65 55" and currents(tab) == "28 35 37 50 100"
+}
+
+test "each spot shows its appeal, and the best is marked" {
+  tab = open_game()
+
+  // In the meadow, shelter is 5. The lettuce scores 53 - 10 with a comfort of 83, and the fire
+  // sponge scores 11 + 12 - 9 with a comfort of 37.
+  expect tab.texts(css(".favorite strong")) == ["Green meadow"]
+  expect tab.has_text(css(".favorite .appeal"), "Appeal {5 + 43 + 27 + 14 + 12}")
+}
+
+test "the lamp follows a drag along its rail, and stays put afterward" {
+  tab = open_game()
+  point_in_tank(tab, 420.0, 30.0)
+  tab.pointer_down()
+  point_in_tank(tab, 900.0, 200.0)
+  tab.pointer_up()
+  point_in_tank(tab, 200.0, 30.0)
+  expect tab.value("Lamp position") == "900"
+  wait(1s)
+  expect tank_color(tab, 930.0, 25.0).r > 180 and tank_color(tab, 450.0, 25.0).r < 80
+}
+
+test "moving the scenery changes the tank, and she follows her meadow" {
+  tab = open_game()
+  tab.focus(css(".spots li:nth-child(2) button"))
+  for key in ["space", "right", "space"] { tab.press(key) }
+  expect tab.texts(css(".spot strong"))[..3] == ["Kelp forest", "Open sand", "Green meadow"]
+  expect currents(tab) == "80 52 49 39 29"
+  expect becomes_true(3s, () => caption(tab).contains("settled in the green meadow"))
+  wait(1s)
+  leaves = tank_color(tab, 605.0, 330.0)
+  expect leaves.g > leaves.b
+}
+
+test "the pufferfish swims in when he's let in" {
+  tab = open_game()
+  expect not becomes_true(3s, () => tank_color(tab, 900.0, 190.0).r > 150)
+  tab.click("Pufferfish")
+  expect becomes_true(5s, () => tank_color(tab, 900.0, 190.0).r > 150)
+}
