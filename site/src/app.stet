@@ -2,16 +2,15 @@ import widgets/toasts
 import widgets/tooltips
 import ./aquarium { Aquarium }
 import ./controls { Controls }
-import ./game
-import ./rules/clock
 import ./spots { Spots }
+import ./time_bar { TimeBar }
 import ./tray { Tray }
 
 view Page() {
   <div class="game dark">
     <header class="masthead">
       <h1>"The Crab’s Living Wardrobe"</h1>
-      <p class="date">{clock.date_text(game.world.now)}</p>
+      <TimeBar/>
     </header>
     <main>
       <div class="stage">

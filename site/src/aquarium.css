@@ -21,6 +21,13 @@ canvas {
   touch-action: none;
 }
 
+.paused {
+  position: absolute;
+  top: 22px;
+  right: 12px;
+  pointer-events: none;
+}
+
 figcaption {
   display: grid;
   place-items: center;

@@ -38,6 +38,7 @@ pub view Aquarium() {
       on.pointerup={@is_sliding = false}
       on.pointercancel={@is_sliding = false}
     ></div>
+    if game.speed == :paused { <p class="paused badge">"Paused"</p> }
     <figcaption role="status">
       if game.world.diary.last() is some(entry) {
         {entry.news.sentence(game.world.wardrobe.pieces)}
@@ -54,7 +55,7 @@ fn animate(canvas: HTMLCanvasElement) {
     seconds = min(now - last_frame, longest_frame_ms) / 1000.0
     last_frame = now
     game.pass_time(seconds)
-    scene.follow(game.world, seconds)
+    scene.follow(game.world, seconds, game.pace)
     pen.sharpen(canvas, water.height / water.width)
     scene.draw(pen.for_canvas(canvas, water.width) else return, game.world)
   }

@@ -27,12 +27,14 @@ pub fn Scene.new(world: World) -> Scene {
   Scene { ambience: Ambience(world), puppet: Puppet(world) }
 }
 
-pub fn Scene.follow(edit self, world: World, seconds: F64) {
+// The water always moves at its own speed, but she keeps up with the game's `pace`.
+pub fn Scene.follow(edit self, world: World, seconds: F64, pace: F64) {
+  her_seconds = seconds * max(pace, 1.0)
   @seconds += seconds
   @ambience.follow(world, seconds)
-  @puppet.follow(world, @passengers.handled(), seconds)
-  @husk.follow(world, @puppet, seconds)
-  @passengers.follow(world, @puppet, @husk, seconds)
+  @puppet.follow(world, @passengers.handled(), her_seconds)
+  @husk.follow(world, @puppet, her_seconds)
+  @passengers.follow(world, @puppet, @husk, her_seconds)
   @pufferfish.follow(world.tank.has_pufferfish, @puppet.x, seconds)
 }
 
