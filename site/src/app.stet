@@ -2,6 +2,7 @@ import widgets/toasts
 import widgets/tooltips
 import ./aquarium { Aquarium }
 import ./controls { Controls }
+import ./outfit { Outfit }
 import ./spots { Spots }
 import ./time_bar { TimeBar }
 import ./tray { Tray }
@@ -20,6 +21,7 @@ view Page() {
       </div>
       <div class="sidebar">
         <Controls/>
+        <Outfit/>
       </div>
     </main>
     <toasts.ToastList/>

@@ -2,6 +2,7 @@
 import json { Json }
 import ./clock { Minute, minutes_per_day, minutes_per_hour }
 import ./hooks { Hook }
+import ./look { Look }
 import ./news { News }
 import ./piece { Growth, PieceId }
 import ./species { Species }
@@ -67,6 +68,10 @@ pub fn World.around(self) -> Surroundings {
 pub fn World.daylight(self) -> Surroundings { @tank.by_day(@spot()) }
 
 pub fn World.is_molting(self) -> Bool { @activity is :molting | :picking_over }
+
+pub fn World.look(self) -> Look {
+  Look { pieces: @wardrobe.worn(), scenery: @daylight().scenery, is_soft: @wardrobe.is_soft }
+}
 
 pub fn World.note(edit self, news: News) {
   @diary.push(Entry { at: @now, news })

@@ -1,0 +1,70 @@
+import test_tabs { BrowserTab, becomes_true, css, wait }
+import ./helpers { caption, open_game }
+
+with test_tabs
+
+fn figures(tab: BrowserTab, row: Int) -> List<Text> {
+  tab.texts(css(".rankings tbody tr:nth-child({row}) td:not(:first-child)"))
+}
+
+fn names(tab: BrowserTab) -> List<Text> { tab.texts(css(".piece .name")) }
+
+test "the ranking shows each piece's figures, and changes with her surroundings" {
+  tab = open_game()
+  tab.click("Pause")
+
+  // She starts on the open sand, with light 70, current 41 and danger 25.
+  expect names(tab) == ["Otis", "Mabel"]
+  expect figures(tab, 1) == ["10", "15", "8", "17"]
+  expect figures(tab, 2) == ["22", "0", "8", "14"]
+  expect tab.texts(css(".piece small")) == ["holding on", "thriving"]
+
+  tab.click("Pufferfish")
+  expect figures(tab, 1) == ["10", "60", "8", "62"]
+  tab.click("Pufferfish")
+  tab.click("Play")
+  wait(2s)
+  expect names(tab) == ["Mabel", "Otis"]
+}
+
+test "her load counts what she wears, and not what's on the sand" {
+  tab = open_game()
+  tab.click("Offer Tube sponge")
+  expect tab.texts(css(".load span")) == ["5.3 g of 22.0 g"]
+  expect becomes_true(4s, () => caption(tab).contains("Pearl"))
+
+  // The clipping weighs 2.1 g, and the other two have had an hour in which to grow.
+  expect tab.texts(css(".load span")) == ["7.4 g of 22.0 g"]
+}
+
+test "a name opens that piece's story and rings it in the photo, until it's clicked again" {
+  tab = open_game()
+  tab.click("Pause")
+  tab.click("Otis")
+  expect tab.texts(css(".story strong, .story p")) == [
+    "Otis the fire sponge, 3.6 g, on her right brow",
+    "Otis came as a clipping under an hour ago. By day it gets 65 light and 26 current here. It would like less light and more current.",
+  ]
+
+  scale = tab.bounding_box(css(".photo")).width / 440.0
+  expect tab.color_at(css(".photo"), 244.6 * scale, 109.6 * scale).b > 220
+  tab.click("Otis")
+  expect tab.count(css(".story")) == 0
+  expect tab.color_at(css(".photo"), 244.6 * scale, 109.6 * scale).b < 200
+}
+
+test "through a molt, a piece keeps its age, and she can carry only half as much" {
+  tab = open_game()
+  tab.click("Mabel")
+  tab.click("Skip to molt")
+  expect becomes_true(4s, () => caption(tab).starts_with("She has molted!"))
+  expect tab.texts(css(".load span")) == ["0.0 g of 13.0 g, while she’s soft"]
+  expect tab.texts(css(".piece small")).all(state => state == "old shell")
+  expect tab.is_visible("“Au Naturel”")
+
+  expect becomes_true(4s, () => caption(tab).starts_with("She carried Mabel the"))
+  expect tab.has_text(
+    css(".story"),
+    "Mabel came as a clipping 3 days 2 hours ago, and has come through 1 molt.",
+  )
+}

@@ -1,0 +1,57 @@
+// What there is to say about one piece.
+import ./clock { Minute }
+import ./comfort { Exposure }
+import ./piece { Fate, Piece }
+import ./species { Species }
+
+// A gap of this much or less between what a piece gets and what it likes isn't worth a complaint.
+const tolerance = 12
+
+table fate_text(fate: Fate) -> Str {
+  :declined      => "turned down"
+  :replaced      => "traded for a better piece"
+  :withered      => "withered"
+  :overgrown     => "smothered by a neighbor"
+  :left_on_shell => "left on an old shell"
+}
+
+pub fn whereabouts(piece: Piece) -> Text {
+  match piece.place {
+    :hook(hook) => "on her {hook.label}"
+    :sand(_) => "waiting on the sand"
+    :old_shell(_) => "on her old shell"
+    :gone(fate) => fate_text(fate)
+  }
+}
+
+// A living piece's age and ancestry, and the molts that it has come through.
+pub fn history(piece: Piece, pieces: [Piece], now: Minute) -> Text {
+  ancestry = match piece.origin.parent {
+    some(parent) => "budded from {pieces[parent].origin.name}"
+    none => "came as a clipping"
+  }
+
+  story = "{piece.origin.name} {ancestry} {clock.span_text(piece.age(now))} ago"
+  if piece.molts_survived == 0 { return "{story}." }
+  "{story}, and has come through {piece.molts_survived.with_noun("molt", "molts")}."
+}
+
+pub fn wishes(species: Species, gets: Exposure) -> Text {
+  wanted =
+    wish(species.light - gets.light, "light") + wish(species.current - gets.current, "current")
+  if wanted.is_empty() {
+    "It has all that it needs."
+  } else {
+    "It would like {wanted.join(" and ")}."
+  }
+}
+
+fn wish(shortfall: Int, need: Str) -> List<Text> {
+  if shortfall.abs() <= tolerance { return [] }
+  if shortfall > 0 { ["more {need}"] } else { ["less {need}"] }
+}
+
+expect wishes(:kelp, Exposure { light: 48, current: 92 }) == "It has all that it needs."
+
+expect wishes(:kelp, Exposure { light: 47, current: 93 })
+  == "It would like more light and less current."
