@@ -1,5 +1,7 @@
-// The world that's being played, and the passing of its time.
+// The world that's being played: the passing of its time, the player's changes, and its saving.
+import storage
 import widgets/toasts
+import ./rules/clock
 import ./rules/routine
 import ./rules/species { Species }
 import ./rules/tank { Position, Tank }
@@ -9,13 +11,14 @@ import ./rules/world { World }
 const steps_per_second = 5.0
 
 pub table Speed | label: Str | factor: F64 {
-  paused | "Pause" | 0.0
-  normal | "Play" | 1.0
-  fast | "Fast" | 5.0
+  paused        | "Pause"    | 0.0
+  normal        | "Play"     | 1.0
+  fast          | "Fast"     | 5.0
 }
 
-pub var world = World(u32(Random.below(1_000_000_000)))
+live saved = storage.slot("crab", World(0), on.outside_change: follow_other_tab())
 
+pub var world = @saved.found else new_world()
 pub var speed = Speed.normal
 
 // A molt is the big event, so it's never hurried.
@@ -24,19 +27,47 @@ pub live pace = if @world.is_molting() { min(@speed.factor, 1.0) } else { @speed
 // The part of a step that has passed since the last whole one.
 var step_progress = 0.0
 
+fn new_world() -> World { World(u32(Random.below(1_000_000_000))) }
+
+fn save() { @saved.set(@world) }
+
+// Two running tabs would overwrite each other's saves, so the one that hears of the other stops.
+fn follow_other_tab() {
+  @world = @saved.found else return
+  if @speed == :paused { return }
+  @speed = :paused
+  toasts.show("The tank is open in another tab, so it’s paused here.")
+}
+
+task report_unreadable_save {
+  if @saved.is_unreadable {
+    toasts.show(
+      "Your saved tank couldn’t be read, so this is a new one.",
+      kind: :error,
+      duration: 0s,
+    )
+  }
+}
+
+// The world is saved on each of its hours, and whenever the diary has something new.
 pub fn pass_time(seconds: F64) {
   @step_progress += seconds * steps_per_second * @pace
   while @step_progress >= 1.0 {
     @step_progress -= 1.0
     routine.step(edit @world)
+    if @world.now % clock.minutes_per_hour == 0 or @world.diary.last()?.at == @world.now { save() }
   }
 }
 
-pub fn set_speed(chosen: Speed) { @speed = chosen }
+pub fn set_speed(chosen: Speed) {
+  @speed = chosen
+  save()
+}
 
 pub fn skip_to_molt() {
   routine.skip_to_molt(edit @world)
   if @speed == :paused { @speed = :normal }
+  save()
 }
 
 // Drops a clipping at a place along the tank, or else beside her.
@@ -44,6 +75,11 @@ pub fn offer(species: Species, position: Position? = none) {
   if @world.offer(species, position else @world.within_reach()) is none {
     toasts.show("The sand is full. Let her look at those first.", kind: :warning)
   }
+
+  save()
 }
 
-pub fn arrange(tank: Tank) { @world.tank = tank }
+pub fn arrange(tank: Tank) {
+  @world.tank = tank
+  save()
+}

@@ -1,0 +1,56 @@
+import test_tabs { becomes_true, css, wait }
+import ./helpers { caption, open_game }
+
+with test_tabs
+
+test "a reload keeps the tank, the time, and a clipping that she hasn't reached yet" {
+  tab = open_game()
+  wait(5s)
+  tab.type("Brightness", "35")
+  tab.click("Offer Red dulse")
+  tab.reload()
+  expect tab.value("Brightness") == "35" and tab.texts(css(".date")) == ["Day 1, 10:00"]
+  expect becomes_true(5s, () => caption(tab).starts_with("She fastened Pearl the red dulse"))
+}
+
+test "a reload in the middle of a molt picks up where she was" {
+  tab = open_game()
+  tab.click("Skip to molt")
+  expect becomes_true(4s, () => caption(tab).starts_with("She has molted!"))
+  outfit = tab.texts(css(".piece .name"))
+  tab.reload()
+  expect tab.texts(css(".piece .name")) == outfit and tab.is_visible("Molting now")
+  expect becomes_true(20s, () => caption(tab).starts_with("Her new shell has set."))
+}
+
+test "of two tabs, the one that isn't being played pauses and follows the other" {
+  first = open_game()
+  second = open_game()
+  second.click("Offer Red dulse")
+  wait(5s)
+  expect first.is_visible("Paused") and not second.is_visible("Paused")
+  expect first.texts(css(".piece .name")).has("Pearl")
+
+  first.click("Play")
+  first.click("Offer Sugar kelp")
+  wait(5s)
+  expect second.is_visible("Paused") and not first.is_visible("Paused")
+  expect second.texts(css(".piece .name")).sorted() == ["Hugo", "Mabel", "Otis", "Pearl"]
+}
+
+test "a save that puts two pieces on one hook is refused, and the player is told" {
+  tab = open_game()
+  tab.click("Pause")
+  text = tab.stored(:local, "crab") else panic("pausing saves")
+  tab.store(:local, "crab", text.replace("right_brow", "left_shoulder"), is_heard: false)
+  tab.reload()
+  expect tab.has_text(css(".toast"), "Your saved tank couldn’t be read")
+  expect tab.texts(css(".piece .name")) == ["Otis", "Mabel"]
+}
+
+test "the game goes on when the browser has no room to save" {
+  tab = open_game()
+  tab.set_storage_full(true)
+  tab.click("Offer Red dulse")
+  expect becomes_true(5s, () => caption(tab).starts_with("She fastened Pearl"))
+}
