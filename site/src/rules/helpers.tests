@@ -1,7 +1,9 @@
 import ./hooks { Hook }
 import ./piece { Growth, Piece }
+import ./routine
 import ./species { Species }
 import ./wardrobe { Wardrobe }
+import ./world { World }
 
 // A wardrobe in which she wears these pieces, whose ids are their positions in the list.
 pub fn wearing(outfit: [(Species, Hook, Growth)]) -> Wardrobe {
@@ -15,3 +17,11 @@ pub fn wearing(outfit: [(Species, Hook, Growth)]) -> Wardrobe {
 }
 
 pub fn ids(pieces: [Piece]) -> List<Int> { pieces.map(piece => Int(piece.id)) }
+
+pub fn run_hours(edit world: World, hours: Int) {
+  for _ in 0..hours * 12 { routine.step(edit world) }
+}
+
+pub fn finish_molt(edit world: World) {
+  while world.is_molting() { routine.step(edit world) }
+}

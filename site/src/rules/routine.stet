@@ -27,8 +27,11 @@ const keepsake_time = 35
 pub fn step(edit world: World) {
   world.now += step_minutes
   if world.now % minutes_per_hour == 0 { pass_hour(edit world) }
-  if world.now < world.busy_until { return }
+  if world.now >= world.busy_until { act(edit world) }
+  world.album.judge(world.look(), world.now)
+}
 
+fn act(edit world: World) {
   match world.activity {
     :resting | :walking => choose_what_to_do(edit world)
     :inspecting(id) => decide_on(edit world, id)
@@ -127,6 +130,7 @@ fn decide_on(edit world: World, id: PieceId) {
 // She steps toward the middle of the tank, but stays in the same spot.
 fn leave_shell(edit world: World) {
   direction = if world.position > tank.width / 2 { -1 } else { 1 }
+  world.album.begin_molt(world.wardrobe.molts + 1, world.now, world.look())
   world.wardrobe.molt()
   world.shell_position = (world.position - direction * shell_slide).clamp(0, tank.width)
   world.position += direction * step_out_of_shell
@@ -144,6 +148,7 @@ fn pick_over_shell(edit world: World) {
   }
 
   world.note(:hardened(world.wardrobe.worn().size, world.wardrobe.on_old_shell().size))
+  world.album.finish_molt(world.look())
   world.wardrobe.harden()
   begin(edit world, :resting, stepping_out_time)
 }

@@ -1,16 +1,9 @@
 import json
+import ./helpers { finish_molt, run_hours }
 import ./hooks { Hook }
 import ./news { News }
 import ./species { Percent, Species }
 import ./tank { Side }
-
-fn run_hours(edit world: World, hours: Int) {
-  for _ in 0..hours * 12 { step(edit world) }
-}
-
-fn finish_molt(edit world: World) {
-  while world.is_molting() { step(edit world) }
-}
 
 fn all_news(world: World) -> List<News> { world.diary.map(entry => entry.news) }
 

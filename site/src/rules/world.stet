@@ -1,5 +1,6 @@
 // Everything that's saved, and what the player can do to it. routine.stet has what the crab does.
 import json { Json }
+import ./album { Album }
 import ./clock { Minute, minutes_per_day, minutes_per_hour }
 import ./hooks { Hook }
 import ./look { Look }
@@ -32,6 +33,7 @@ pub data World {
   shell_position: Position = 0,
   // The newest entry is last.
   diary: List<Entry> = [],
+  album: Album = Album {},
 }
 
 pub Activity is Json

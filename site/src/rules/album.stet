@@ -1,0 +1,56 @@
+// The fashion album's photos. The families that it follows are in the wardrobe.
+import json { Json }
+import ./clock { Minute }
+import ./look { Look }
+import ./piece { Piece }
+import ./rosettes { Rosette }
+
+// The oldest pages are dropped after this many, so that the save stays small.
+pub const most_molts = 30
+
+// `after` is none until she has finished picking over her old shell.
+pub data MoltPage { key number: Int, at: Minute, before: Look, after: Look? = none }
+
+pub data Award { rosette: Rosette, at: Minute, look: Look }
+
+// Both lists have the oldest first.
+pub data Album { molts: List<MoltPage> = [], awards: List<Award> = [] }
+
+pub MoltPage is Json
+pub Award is Json
+pub Album is Json
+
+pub fn Album.begin_molt(edit self, number: Int, now: Minute, look: Look) {
+  @molts.push(MoltPage { number, at: now, before: look })
+  if @molts.size > most_molts { _ = @molts.remove(0) }
+}
+
+pub fn Album.finish_molt(edit self, look: Look) {
+  if not @molts.is_empty() { @molts[@molts.size - 1].after = look }
+}
+
+pub fn Album.award_for(self, rosette: Rosette) -> Award? {
+  @awards.first_where(award => award.rosette == rosette)
+}
+
+// Each rosette goes to the first look that earns it.
+pub fn Album.judge(edit self, look: Look, now: Minute) {
+  for rosette in Rosette.all {
+    if rosette.is_earned_by(look) and @award_for(rosette) is none {
+      @awards.push(Award { rosette, at: now, look })
+    }
+  }
+}
+
+pub fn MoltPage.carried_over(self) -> List<Piece> {
+  @before.pieces.filter(piece => @has_kept(piece))
+}
+
+pub fn MoltPage.left_behind(self) -> List<Piece> {
+  @before.pieces.filter(piece => not @has_kept(piece))
+}
+
+fn MoltPage.has_kept(self, piece: Piece) -> Bool {
+  after = @after else return false
+  after.pieces.any(kept => kept.id == piece.id)
+}

@@ -1,0 +1,59 @@
+import ./helpers { finish_molt, ids, run_hours, wearing }
+import ./routine
+import ./species { Species }
+import ./tank { Tank }
+import ./world { World }
+
+test "a molt's page shows what she carried over and what she left" {
+  var world = World { seed: 1, next_molt: 0 }
+  world.wardrobe =
+    wearing([(:fire, :crown, 100), (:dulse, :left_hip, 100), (:fire, :right_hip, 90)])
+  routine.skip_to_molt(edit world)
+  finish_molt(edit world)
+  [page] = world.album.molts else panic("there's one page")
+  expect page.number == 1 and ids(page.before.pieces) == [0, 1, 2]
+  expect ids(page.carried_over()) == [0, 1] and ids(page.left_behind()) == [2]
+}
+
+test "the album keeps the latest thirty molts" {
+  var album = Album {}
+  for number in 1..=31 {
+    album.begin_molt(number, 0, Look { pieces: [], scenery: :sand })
+  }
+
+  expect album.molts.size == 30 and album.molts[0].number == 2
+}
+
+test "a rosette is won once, by the first look that earns it" {
+  var wardrobe = wearing([(:dulse, :crown, 100), (:fire, :left_hip, 100), (:dulse, :right_hip, 99)])
+  var album = Album {}
+  album.judge(Look { pieces: wardrobe.worn(), scenery: :reef }, 10)
+  expect album.awards.is_empty()
+
+  _ = wardrobe.resize(2, 100)
+  for now in [20, 30] {
+    album.judge(Look { pieces: wardrobe.worn(), scenery: :reef }, now)
+  }
+
+  expect album.awards.map(award => (award.rosette, Int(award.at))) == [(:seeing_red, 20)]
+}
+
+// The rosettes won in twelve days by a player who offers these clippings every morning.
+fn won_with(tank: Tank, clippings: [Species]) -> List<Rosette> {
+  var world = World { ..World(7), tank }
+  for _ in 0..12 {
+    for species in clippings { _ = world.offer(species, world.within_reach()) }
+    run_hours(edit world, 24)
+  }
+
+  world.album.awards.map(award => award.rosette)
+}
+
+test "every rosette can be won" {
+  won = won_with(Tank {}, [])
+    + won_with(Tank {}, [:kelp, :kelp, :kelp, :kelp, :tube])
+    + won_with(Tank {}, [:dulse, :dulse, :dulse, :dulse])
+    + won_with(Tank { has_pufferfish: true }, [:lemon, :fire, :breadcrumb])
+    + won_with(Tank { lamp_position: 1040, brightness: 100 }, [:wrack, :wrack, :wrack, :wrack])
+  expect Rosette.all.filter(rosette => not won.has(rosette)) == []
+}
