@@ -69,7 +69,7 @@
 }
 
 .game :is(h1, h2, h3) { margin-block: 0 }
-.panel h2 { font-size: 1.1rem }
+.panel h2 { font: 700 1.25rem var(--font-heading) }
 
 @media (max-width: 1100px) {
   .game { padding: 0 10px 20px }

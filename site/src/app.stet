@@ -1,5 +1,6 @@
 import widgets/toasts
 import widgets/tooltips
+import ./album/album { AlbumButton }
 import ./aquarium { Aquarium }
 import ./controls { Controls }
 import ./outfit { Outfit }
@@ -12,6 +13,7 @@ view Page() {
     <header class="masthead">
       <h1>"The Crab’s Living Wardrobe"</h1>
       <TimeBar/>
+      <AlbumButton/>
     </header>
     <main>
       <div class="stage">

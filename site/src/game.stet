@@ -21,8 +21,11 @@ live saved = storage.slot("crab", World(0), on.outside_change: follow_other_tab(
 pub var world = @saved.found else new_world()
 pub var speed = Speed.normal
 
+// Time waits while something covers the tank.
+var is_covered = false
+
 // A molt is the big event, so it's never hurried.
-pub live pace = if @world.is_molting() { min(@speed.factor, 1.0) } else { @speed.factor }
+pub live pace = if @is_covered { 0.0 } else if @world.is_molting() { min(@speed.factor, 1.0) } else { @speed.factor }
 
 // The part of a step that has passed since the last whole one.
 var step_progress = 0.0
@@ -49,12 +52,21 @@ task report_unreadable_save {
   }
 }
 
+// Announces the rosettes that are won while some time passes.
+fn celebrating(pass: fn()) {
+  won_before = @world.album.awards.size
+  pass()
+  for award in @world.album.awards[won_before..] {
+    toasts.show("She won the “{award.rosette.label}” rosette!", kind: :success)
+  }
+}
+
 // The world is saved on each of its hours, and whenever the diary has something new.
 pub fn pass_time(seconds: F64) {
   @step_progress += seconds * steps_per_second * @pace
   while @step_progress >= 1.0 {
     @step_progress -= 1.0
-    routine.step(edit @world)
+    celebrating(() => routine.step(edit @world))
     if @world.now % clock.minutes_per_hour == 0 or @world.diary.last()?.at == @world.now { save() }
   }
 }
@@ -64,8 +76,10 @@ pub fn set_speed(chosen: Speed) {
   save()
 }
 
+pub fn set_covered(is_now_covered: Bool) { @is_covered = is_now_covered }
+
 pub fn skip_to_molt() {
-  routine.skip_to_molt(edit @world)
+  celebrating(() => routine.skip_to_molt(edit @world))
   if @speed == :paused { @speed = :normal }
   save()
 }

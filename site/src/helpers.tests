@@ -1,4 +1,6 @@
+import json
 import test_tabs { BrowserTab, TestColor, css, open_tab }
+import ./rules/world { World }
 
 // Opens the page with few frames a second, so that long waits are quick.
 pub fn open_game() -> BrowserTab {
@@ -22,4 +24,12 @@ pub fn tank_color(tab: BrowserTab, x: F64, y: F64) -> TestColor {
 
 pub fn is_shell(color: TestColor) -> Bool {
   color.r > 170 and color.r > color.g + 40 and color.g > color.b
+}
+
+// Opens the page on a world that was saved earlier.
+pub fn open_saved(world: World) -> BrowserTab {
+  tab = open_game()
+  tab.store(:local, "crab", json.encode(world), is_heard: false)
+  tab.reload()
+  tab
 }

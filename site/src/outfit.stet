@@ -56,7 +56,7 @@ pub view Outfit() {
       <h2 id="outfit-title">"Her outfit"</h2>
       <p class="look-title">"“{@look.title()}”"</p>
     </header>
-    <Photo look={@look} chosen={@chosen?.id}/>
+    <Photo look={@look} ringed={if @chosen is some(piece) { [piece.id] } else { [] }}/>
     <Load/>
     <Rankings/>
     if @chosen is some(piece) {

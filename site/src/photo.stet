@@ -5,13 +5,13 @@ import ./art/portrait
 import ./rules/look { Look }
 import ./rules/piece { PieceId }
 
-pub view Photo(look: Look, chosen: PieceId? = none) {
+pub view Photo(look: Look, ringed: List<PieceId> = []) {
   var canvas: HTMLCanvasElement? = none
 
   task paint {
-    restart on @canvas, look, chosen
+    restart on @canvas, look, ringed
 
-    portrait.draw(pen.for_canvas(@canvas else return, portrait.width) else return, look, chosen)
+    portrait.draw(pen.for_canvas(@canvas else return, portrait.width) else return, look, ringed)
   }
 
   <canvas class="photo" width="704" height="400" role="img" aria-label={describe(look)} on.mount={@canvas = element}></canvas>

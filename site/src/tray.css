@@ -6,7 +6,7 @@ header {
   margin-bottom: 6px;
 }
 
-h2 { font-size: 1.1rem }
+h2 { font: 700 1.25rem var(--font-heading) }
 header p { font-size: 0.82rem }
 
 .tray {

@@ -11,8 +11,7 @@ import ./sprigs { Sprig }
 pub const width = 440.0
 const height = 250.0
 
-// A chosen piece gets a ring around it.
-pub fn draw(pen: Pen, look: Look, chosen: PieceId?) {
+pub fn draw(pen: Pen, look: Look, ringed: [PieceId]) {
   fill_with_gradient(pen, Point {}, at(0.0, height), ["#2596a8", "#125570"])
   pen.fill_rect(0, 0, width, height)
   for x in [44.0, 396.0] {
@@ -22,10 +21,10 @@ pub fn draw(pen: Pen, look: Look, chosen: PieceId?) {
   pen.fill_style = "rgb(20 96 122 / 0.35)"
   pen.fill_rect(0, 0, width, height)
   oval(pen, at(width / 2.0, 262.0), 400.0, 54.0, "#dcc99b")
-  placed(pen, at(width / 2.0, 172.0), 0.0, 1.05, () => draw_sitter(pen, look, chosen))
+  placed(pen, at(width / 2.0, 172.0), 0.0, 1.05, () => draw_sitter(pen, look, ringed))
 }
 
-fn draw_sitter(pen: Pen, look: Look, chosen: PieceId?) {
+fn draw_sitter(pen: Pen, look: Look, ringed: [PieceId]) {
   pose = Pose { softness: if look.is_soft { 1.0 } else { 0.0 } }
   crab.draw_body(pen, pose)
   for hook in crab.back_to_front {
@@ -36,9 +35,10 @@ fn draw_sitter(pen: Pen, look: Look, chosen: PieceId?) {
   }
 
   crab.draw_face(pen, pose)
-  piece = look.pieces.first_where(piece => piece.id == chosen) else return
-  mount = crab.mount(piece.hook() else return, pose)
-  center = mount.root + heading(mount.angle, 18.0)
-  ring(pen, center, 28.0, 6.0, "rgb(8 26 36 / 0.6)")
-  ring(pen, center, 28.0, 3.0, "#ffffff")
+  for piece in look.pieces.filter(piece => ringed.has(piece.id)) {
+    mount = crab.mount(piece.hook() else continue, pose)
+    center = mount.root + heading(mount.angle, 18.0)
+    ring(pen, center, 28.0, 6.0, "rgb(8 26 36 / 0.6)")
+    ring(pen, center, 28.0, 3.0, "#ffffff")
+  }
 }

@@ -28,7 +28,9 @@ pub fn step(edit world: World) {
   world.now += step_minutes
   if world.now % minutes_per_hour == 0 { pass_hour(edit world) }
   if world.now >= world.busy_until { act(edit world) }
-  world.album.judge(world.look(), world.now)
+
+  // The judges wait until she has finished changing.
+  if not world.is_molting() { world.album.judge(world.look(), world.now) }
 }
 
 fn act(edit world: World) {

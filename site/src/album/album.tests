@@ -1,0 +1,50 @@
+import test_tabs { becomes_true, css, wait }
+import ../helpers { caption, open_game, open_saved }
+import ../rules/helpers as rules
+import ../rules/world { World }
+
+with test_tabs
+
+test "time waits while the album is open, however it's closed" {
+  tab = open_game()
+  tab.click("Album")
+  expect tab.has_text(css("dialog"), "She hasn’t molted yet.")
+  wait(5s)
+  expect tab.texts(css(".date")) == ["Day 1, 08:00"]
+  tab.press("escape")
+  wait(3s)
+  tab.click("Album")
+  tab.click("Close")
+  wait(3s)
+  expect tab.texts(css(".date")) == ["Day 1, 10:00"]
+}
+
+test "a molt's page lists what she carried over and what she left" {
+  wardrobe =
+    rules.wearing([(:fire, :crown, 100), (:dulse, :left_hip, 100), (:fire, :right_hip, 90)])
+  tab = open_saved(World { seed: 1, next_molt: 0, wardrobe })
+  expect becomes_true(8s, () => caption(tab).starts_with("She has molted!"))
+  tab.click("Album")
+  expect tab.is_visible("She’s still picking over her old shell.") and tab.count(css(".left")) == 0
+  tab.click("Close")
+
+  expect becomes_true(8s, () => caption(tab).ends_with("She kept 2 pieces, and left 1 behind."))
+  tab.click("Album")
+  expect tab.texts(css(".carried li")) == ["Mabel", "Otis"]
+    and tab.texts(css(".left li")) == ["Pearl"]
+  expect tab.texts(css(".polaroid p")) == ["Before: “Too Hot to Handle”", "After: “Mix and Match”"]
+  expect tab.attribute(css(".polaroid:nth-child(2) canvas"), "aria-label")
+    == "The crab in the red reef, wearing Mabel the fire sponge, Otis the red dulse"
+}
+
+test "a rosette is announced once, and its look goes in the album" {
+  tab = open_game()
+  tab.click("Offer Sugar kelp")
+  tab.click("Offer Rainbow wrack")
+  expect becomes_true(8s, () => tab.count(css(".toast")) > 0)
+  wait(1s)
+  expect tab.count(css(".toast")) == 1 and tab.has_text(css(".toast"), "“Harlequin” rosette")
+  tab.click("Album")
+  tab.click("Rosettes")
+  expect tab.is_visible("She has won 1 of 9.") and tab.texts(css(".won h3")) == ["Harlequin"]
+}
