@@ -56,7 +56,7 @@ pub view Outfit() {
       <h2 id="outfit-title">"Her outfit"</h2>
       <p class="look-title">"“{@look.title()}”"</p>
     </header>
-    <Photo look={@look} ringed={if @chosen is some(piece) { [piece.id] } else { [] }}/>
+    <Photo look={@look} featured={if @chosen is some(piece) { [piece.id] } else { [] }}/>
     <Load/>
     <Rankings/>
     if @chosen is some(piece) {

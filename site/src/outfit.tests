@@ -9,6 +9,13 @@ fn figures(tab: BrowserTab, row: Int) -> List<Text> {
 
 fn names(tab: BrowserTab) -> List<Text> { tab.texts(css(".piece .name")) }
 
+// Whether the photo is bright green just above her left shoulder.
+fn shows_lettuce(tab: BrowserTab) -> Bool {
+  scale = tab.bounding_box(css(".photo")).width / 440.0
+  color = tab.color_at(css(".photo"), 168.0 * scale, 108.0 * scale)
+  color.g > color.b + 50
+}
+
 test "the ranking shows each piece's figures, and changes with her surroundings" {
   tab = open_game()
   tab.click("Pause")
@@ -37,7 +44,7 @@ test "her load counts what she wears, and not what's on the sand" {
   expect tab.texts(css(".load span")) == ["7.4 g of 22.0 g"]
 }
 
-test "a name opens that piece's story and rings it in the photo, until it's clicked again" {
+test "a name opens that piece's story and picks it out in the photo, until it's clicked again" {
   tab = open_game()
   tab.click("Pause")
   tab.click("Otis")
@@ -46,11 +53,9 @@ test "a name opens that piece's story and rings it in the photo, until it's clic
     "Otis came as a clipping under an hour ago. By day it gets 65 light and 26 current here. It would like less light and more current.",
   ]
 
-  scale = tab.bounding_box(css(".photo")).width / 440.0
-  expect tab.color_at(css(".photo"), 244.6 * scale, 109.6 * scale).b > 220
+  expect not shows_lettuce(tab)
   tab.click("Otis")
-  expect tab.count(css(".story")) == 0
-  expect tab.color_at(css(".photo"), 244.6 * scale, 109.6 * scale).b < 200
+  expect tab.count(css(".story")) == 0 and shows_lettuce(tab)
 }
 
 test "through a molt, a piece keeps its age, and she can carry only half as much" {

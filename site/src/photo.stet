@@ -5,13 +5,13 @@ import ./art/portrait
 import ./rules/look { Look }
 import ./rules/piece { PieceId }
 
-pub view Photo(look: Look, ringed: List<PieceId> = []) {
+pub view Photo(look: Look, featured: List<PieceId> = []) {
   var canvas: HTMLCanvasElement? = none
 
   task paint {
-    restart on @canvas, look, ringed
+    restart on @canvas, look, featured
 
-    portrait.draw(pen.for_canvas(@canvas else return, portrait.width) else return, look, ringed)
+    portrait.draw(pen.for_canvas(@canvas else return, portrait.width) else return, look, featured)
   }
 
   <canvas class="photo" width="704" height="400" role="img" aria-label={describe(look)} on.mount={@canvas = element}></canvas>

@@ -3,11 +3,15 @@ import icons { Icon }
 import widgets/tabs
 import ../overlay { Overlay }
 import ./awards { Awards }
+import ./diary { Diary }
+import ./families { Families }
 import ./molts { Molts }
 
 table Chapter | label: Str {
   molts       | "Molts"
+  families    | "Families"
   rosettes    | "Rosettes"
+  diary       | "Diary"
 }
 
 pub view AlbumButton() {
@@ -29,7 +33,9 @@ pub view AlbumButton() {
       <tabs.Panel id="chapters">
         match @chapter {
           :molts => <Molts/>
+          :families => <Families/>
           :rosettes => <Awards/>
+          :diary => <Diary/>
         }
       </tabs.Panel>
     </Overlay>

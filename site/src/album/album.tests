@@ -48,3 +48,41 @@ test "a rosette is announced once, and its look goes in the album" {
   tab.click("Rosettes")
   expect tab.is_visible("She has won 1 of 9.") and tab.texts(css(".won h3")) == ["Harlequin"]
 }
+
+test "the family tree follows a clipping's descendants, even once the clipping has gone" {
+  var wardrobe = rules.wearing([(:tube, :left_knee, 30), (:kelp, :crown, 80)])
+  _ = wardrobe.bud(1, :left_brow, 60)
+  _ = wardrobe.bud(1, :right_brow, 120)
+  _ = wardrobe.bud(2, :left_shoulder, 180)
+  wardrobe.retire(0, :declined)
+  wardrobe.retire(1, :withered)
+  tab = open_saved(World { seed: 1, wardrobe })
+  tab.click("Album")
+  tab.click("Families")
+
+  expect tab.texts(css(".member .name")) == ["Otis", "Otis II", "Otis IV", "Otis III", "Mabel"]
+  expect tab.texts(css("[aria-level='3'] .name")) == ["Otis IV"]
+  tab.click(css(".member .name", text: "Otis IV"))
+  expect tab.texts(css(".profile :is(.history, h4, .summary)")) == [
+    "Otis IV budded from Otis II 5 hours ago. It’s on her left shoulder.",
+    "The house of Otis, founded on day 1",
+    "3 descendants, in a family of 3 generations. Still in the tank: 3 of 4.",
+  ]
+
+  expect tab.texts(css(".polaroid p")) == ["Today: “The Golden Plume”"]
+  tab.click(css(".member .name", text: "Mabel"))
+  expect tab.texts(css(".history"))
+    == ["Mabel came as a clipping 8 hours ago. Its fate: turned down."]
+  expect tab.count(css(".polaroid")) == 0
+}
+
+test "the diary lists what has happened, with the newest first" {
+  tab = open_game()
+  wait(3s)
+  tab.click("Album")
+  tab.click("Diary")
+  expect tab.texts(css(".diary li > div")) == [
+    "She has settled in the green meadow for the day.",
+    "She has moved in with two passengers, and plenty of bare hooks.",
+  ]
+}

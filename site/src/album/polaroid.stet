@@ -3,9 +3,9 @@ import ../photo { Photo }
 import ../rules/look { Look }
 import ../rules/piece { PieceId }
 
-pub view Polaroid(look: Look, caption: Str, ringed: List<PieceId> = []) {
+pub view Polaroid(look: Look, caption: Str, featured: List<PieceId> = []) {
   <div class="polaroid">
-    <Photo look={look} ringed={ringed}/>
+    <Photo look={look} featured={featured}/>
     <p>"{caption}: “{look.title()}”"</p>
   </div>
 }

@@ -3,15 +3,16 @@ import browser
 import ../rules/look { Look }
 import ../rules/piece { PieceId }
 import ./crab { Pose }
-import ./pen { Pen, fill_with_gradient, oval, placed, ring }
-import ./point { Point, at, heading }
+import ./pen { Pen, fill_with_gradient, oval, placed }
+import ./point { Point, at }
 import ./scenery
 import ./sprigs { Sprig }
 
 pub const width = 440.0
 const height = 250.0
 
-pub fn draw(pen: Pen, look: Look, ringed: [PieceId]) {
+// If some pieces are featured, the others are drawn faintly.
+pub fn draw(pen: Pen, look: Look, featured: [PieceId]) {
   fill_with_gradient(pen, Point {}, at(0.0, height), ["#2596a8", "#125570"])
   pen.fill_rect(0, 0, width, height)
   for x in [44.0, 396.0] {
@@ -21,24 +22,21 @@ pub fn draw(pen: Pen, look: Look, ringed: [PieceId]) {
   pen.fill_style = "rgb(20 96 122 / 0.35)"
   pen.fill_rect(0, 0, width, height)
   oval(pen, at(width / 2.0, 262.0), 400.0, 54.0, "#dcc99b")
-  placed(pen, at(width / 2.0, 172.0), 0.0, 1.05, () => draw_sitter(pen, look, ringed))
+  placed(pen, at(width / 2.0, 172.0), 0.0, 1.05, () => draw_sitter(pen, look, featured))
 }
 
-fn draw_sitter(pen: Pen, look: Look, ringed: [PieceId]) {
+fn draw_sitter(pen: Pen, look: Look, featured: [PieceId]) {
   pose = Pose { softness: if look.is_soft { 1.0 } else { 0.0 } }
   crab.draw_body(pen, pose)
   for hook in crab.back_to_front {
     piece = look.pieces.first_where(piece => piece.hook() == hook) else continue
     mount = crab.mount(hook, pose)
     sprig = Sprig { species: piece.origin.species, seed: piece.id, growth: F64(piece.size) / 100.0 }
-    placed(pen, mount.root, mount.angle, 1.0, () => sprigs.draw(pen, sprig))
+    placed(pen, mount.root, mount.angle, 1.0, () => {
+      if not featured.is_empty() and not featured.has(piece.id) { pen.global_alpha = 0.16 }
+      sprigs.draw(pen, sprig)
+    })
   }
 
   crab.draw_face(pen, pose)
-  for piece in look.pieces.filter(piece => ringed.has(piece.id)) {
-    mount = crab.mount(piece.hook() else continue, pose)
-    center = mount.root + heading(mount.angle, 18.0)
-    ring(pen, center, 28.0, 6.0, "rgb(8 26 36 / 0.6)")
-    ring(pen, center, 28.0, 3.0, "#ffffff")
-  }
 }
