@@ -4,6 +4,7 @@ import ./art/pen
 import ./art/scene { Scene }
 import ./art/water
 import ./game
+import ./rules/headline
 import ./rules/tank { Tank }
 
 // A hidden tab gets no frames, so a longer gap than this counts as this long.
@@ -39,11 +40,7 @@ pub view Aquarium() {
       on.pointercancel={@is_sliding = false}
     ></div>
     if game.speed == :paused { <p class="paused badge">"Paused"</p> }
-    <figcaption role="status">
-      if game.world.diary.last() is some(entry) {
-        {entry.news.sentence(game.world.wardrobe.pieces)}
-      }
-    </figcaption>
+    <figcaption role="status">{headline.of(game.world)}</figcaption>
   </figure>
 }
 

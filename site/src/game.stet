@@ -25,7 +25,13 @@ pub var speed = Speed.normal
 var is_covered = false
 
 // A molt is the big event, so it's never hurried.
-pub live pace = if @is_covered { 0.0 } else if @world.is_molting() { min(@speed.factor, 1.0) } else { @speed.factor }
+pub live pace = if @is_covered {
+  0.0
+} else if @world.is_molting() {
+  min(@speed.factor, 1.0)
+} else {
+  @speed.factor
+}
 
 // The part of a step that has passed since the last whole one.
 var step_progress = 0.0

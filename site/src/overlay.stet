@@ -11,10 +11,17 @@ pub view Overlay(title: Str, is_wide: Bool = false, on.close, children: view()) 
 
   task cover { game.set_covered(true) }
 
-  <dialog.Dialog class="overlay light" class.is-wide={is_wide} aria-labelledby="overlay-title" on.close={close()}>
+  <dialog.Dialog
+    class="overlay light"
+    class.is-wide={is_wide}
+    aria-labelledby="overlay-title"
+    on.close={close()}
+  >
     <header>
       <h2 id="overlay-title">{title}</h2>
-      <button class="ghost icon" aria-label="Close" on.click={close()}><Icon name={icons.x}/></button>
+      <button class="ghost icon" aria-label="Close" on.click={close()}>
+        <Icon name={icons.x}/>
+      </button>
     </header>
     children()
   </dialog.Dialog>

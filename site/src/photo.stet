@@ -14,7 +14,14 @@ pub view Photo(look: Look, featured: List<PieceId> = []) {
     portrait.draw(pen.for_canvas(@canvas else return, portrait.width) else return, look, featured)
   }
 
-  <canvas class="photo" width="704" height="400" role="img" aria-label={describe(look)} on.mount={@canvas = element}></canvas>
+  <canvas
+    class="photo"
+    width="704"
+    height="400"
+    role="img"
+    aria-label={describe(look)}
+    on.mount={@canvas = element}
+  ></canvas>
 }
 
 fn describe(look: Look) -> Text {

@@ -14,14 +14,28 @@ live pieces = game.world.wardrobe.pieces
 fn piece_for(row_id: Str) -> Piece? { @pieces.get(try row_id.to_int()) }
 
 fn item_for(piece: Piece) -> trees.Item {
-  trees.Item { id: "{piece.id}", label: piece.origin.name, detail: biography.whereabouts(piece), starts_open: true }
+  trees.Item {
+    id: "{piece.id}",
+    label: piece.origin.name,
+    detail: biography.whereabouts(piece),
+    starts_open: true,
+  }
 }
 
 pub view Families() {
   live ordered = family.living_first(@pieces)
   var selected = "{@ordered.first()?.id else 0}"
-  live outline = trees.from_records(@ordered, piece => item_for(piece), piece => piece.origin.parent.map(id => "{id}"))
-  live tree = tree_view.tree(@outline, selected: @selected, selects_branches: true, on.select: @selected = value)
+  live outline = trees.from_records(
+    @ordered,
+    piece => item_for(piece),
+    piece => piece.origin.parent.map(id => "{id}"),
+  )
+  live tree = tree_view.tree(
+    @outline,
+    selected: @selected,
+    selects_branches: true,
+    on.select: @selected = value,
+  )
 
   <div class="families">
     <tree_view.Rows class="tree" tree={@tree} label="Clippings and their descendants">
@@ -53,10 +67,16 @@ view Profile(piece: Piece) {
     </p>
     <h4>"The house of {@founder.origin.name}, founded on day {clock.day(@founder.origin.born)}"</h4>
     <p class="summary">{family.summary(@members)}</p>
-    if @appearances.is_empty() { <p class="muted">"This family isn’t in any of the album’s molts."</p> }
+    if @appearances.is_empty() {
+      <p class="muted">"This family isn’t in any of the album’s molts."</p>
+    }
     <div class="photos">
       for appearance in @appearances {
-        <Polaroid look={appearance.look} caption={appearance.caption} featured={@members.map(member => member.id)}/>
+        <Polaroid
+          look={appearance.look}
+          caption={appearance.caption}
+          featured={@members.map(member => member.id)}
+        />
       }
     </div>
   </article>

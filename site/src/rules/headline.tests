@@ -1,0 +1,20 @@
+import ./helpers { run_hours }
+
+test "old news gives way to what she's doing" {
+  var world = World(1)
+  run_hours(edit world, 2)
+  expect of(world) == "She has settled in the green meadow for the day."
+  run_hours(edit world, 2)
+  expect of(world) == "She’s spending the day in the green meadow."
+
+  world.tank.scenery.swap(1, 2)
+  routine.step(edit world)
+  expect of(world) == "She’s heading for the green meadow."
+
+  world.now = 23 * 60
+  expect of(world) == "The lamp is out, and she’s on the prowl."
+  _ = world.offer(:kelp, 100)
+  expect of(world) == "She has her eye on Pearl the sugar kelp."
+  routine.skip_to_molt(edit world)
+  expect of(world) == "She’s wriggling loose from her shell…"
+}
