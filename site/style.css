@@ -8,7 +8,7 @@
 }
 
 /* The page is a dim room with a lit tank in it, whatever the device prefers. */
-:root, .dark {
+.dark {
   --background: #081a24;
   --card: #0f2a38;
   --popover: #133343;
@@ -75,4 +75,13 @@
   .game { padding: 0 10px 20px }
   .game > main { grid-template-columns: minmax(0, 1fr) }
   .sidebar { grid-template-columns: repeat(auto-fit, minmax(min(340px, 100%), 1fr)) }
+}
+
+@media (max-width: 720px) {
+  .masthead { gap: 8px }
+
+  .masthead h1 {
+    flex: 1;
+    font-size: 1.2rem;
+  }
 }

@@ -1,8 +1,10 @@
+import widgets/dialog
 import widgets/toasts
 import widgets/tooltips
 import ./album/album { AlbumButton }
 import ./aquarium { Aquarium }
 import ./controls { Controls }
+import ./help { HelpButton }
 import ./outfit { Outfit }
 import ./spots { Spots }
 import ./time_bar { TimeBar }
@@ -13,7 +15,7 @@ view Page() {
     <header class="masthead">
       <h1>"The Crab’s Living Wardrobe"</h1>
       <TimeBar/>
-      <AlbumButton/>
+      <div class="row"><AlbumButton/><HelpButton/></div>
     </header>
     <main>
       <div class="stage">
@@ -26,6 +28,7 @@ view Page() {
         <Outfit/>
       </div>
     </main>
+    <dialog.ConfirmDialog/>
     <toasts.ToastList/>
     <tooltips.Tooltips/>
   </div>

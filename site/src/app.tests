@@ -21,3 +21,19 @@ test "she walks from the open sand to the meadow" {
   expect is_shell(tank_color(tab, 335.0, 500.0)) and not is_shell(tank_color(tab, 555.0, 500.0))
   expect caption(tab) == "She has settled in the green meadow for the day."
 }
+
+test "the page and the album fit a phone" {
+  tab = open_game()
+  tab.resize(360, 740)
+  expect not tab.overflows_horizontally(css("html"))
+  tab.click("Album")
+  for chapter in ["Molts", "Families", "Rosettes", "Diary"] {
+    tab.click(chapter)
+    expect not tab.overflows_horizontally(css("dialog"))
+  }
+}
+
+test "nothing that a person clicks or types breaks the page" {
+  set_time_limit(3m)
+  open_game().run_random_steps(60)
+}

@@ -16,16 +16,18 @@ pub table Speed | label: Str | factor: F64 {
   fast          | "Fast"     | 5.0
 }
 
+pub type Overlay = album | help
+
 live saved = storage.slot("crab", World(0), on.outside_change: follow_other_tab())
 
 pub var world = @saved.found else new_world()
 pub var speed = Speed.normal
 
 // Time waits while something covers the tank.
-var is_covered = false
+pub var overlay: Overlay? = none
 
 // A molt is the big event, so it's never hurried.
-pub live pace = if @is_covered {
+pub live pace = if @overlay is not none {
   0.0
 } else if @world.is_molting() {
   min(@speed.factor, 1.0)
@@ -82,7 +84,9 @@ pub fn set_speed(chosen: Speed) {
   save()
 }
 
-pub fn set_covered(is_now_covered: Bool) { @is_covered = is_now_covered }
+pub fn open_overlay(chosen: Overlay) { @overlay = chosen }
+
+pub fn close_overlay() { @overlay = none }
 
 pub fn skip_to_molt() {
   celebrating(() => routine.skip_to_molt(edit @world))
@@ -102,4 +106,9 @@ pub fn offer(species: Species, position: Position? = none) {
 pub fn arrange(tank: Tank) {
   @world.tank = tank
   save()
+}
+
+pub fn start_over() {
+  @world = new_world()
+  set_speed(:normal)
 }

@@ -3,23 +3,16 @@ import icons { Icon }
 import widgets/dialog
 import ./game
 
-pub view Overlay(title: Str, is_wide: Bool = false, on.close, children: view()) {
-  fn close() {
-    game.set_covered(false)
-    on.close()
-  }
-
-  task cover { game.set_covered(true) }
-
+pub view Overlay(title: Str, is_wide: Bool = false, children: view()) {
   <dialog.Dialog
     class="overlay light"
     class.is-wide={is_wide}
     aria-labelledby="overlay-title"
-    on.close={close()}
+    on.close={game.close_overlay()}
   >
     <header>
       <h2 id="overlay-title">{title}</h2>
-      <button class="ghost icon" aria-label="Close" on.click={close()}>
+      <button class="ghost icon" aria-label="Close" on.click={game.close_overlay()}>
         <Icon name={icons.x}/>
       </button>
     </header>

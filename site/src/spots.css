@@ -60,7 +60,7 @@
     text-align: center;
   }
 
-  .spot strong { max-width: 4.5em }
+  .spot strong { width: min-content }
   .spot :global(.needs) { max-width: 4em }
   .appeal { font-size: 0.68rem }
   .appeal :global(svg) { display: none }

@@ -17,7 +17,8 @@ header p { font-size: 0.82rem }
 
 .clipping {
   display: grid;
-  justify-items: center;
+  grid-template-rows: auto 1fr auto;
+  place-items: center;
   gap: 2px;
   padding: 8px 2px 6px;
   border: 1px solid var(--border);

@@ -1,6 +1,7 @@
 // The fashion album, and the button that opens it.
 import icons { Icon }
 import widgets/tabs
+import ../game
 import ../overlay { Overlay }
 import ./awards { Awards }
 import ./diary { Diary }
@@ -15,12 +16,13 @@ table Chapter | label: Str {
 }
 
 pub view AlbumButton() {
-  var is_open = false
   var chapter = Chapter.molts
 
-  <button class="primary" on.click={@is_open = true}><Icon name={icons.book_heart}/>"Album"</button>
-  if @is_open {
-    <Overlay title="Her fashion album" is_wide on.close={@is_open = false}>
+  <button class="primary" on.click={game.open_overlay(:album)}>
+    <Icon name={icons.book_heart}/>"Album"
+  </button>
+  if game.overlay == :album {
+    <Overlay title="Her fashion album" is_wide>
       <tabs.Tabs
         id="chapters"
         aria-label="Chapters"

@@ -71,11 +71,8 @@ pub fn Passengers.follow(edit self, world: World, wearer: Puppet, shell: Husk, s
     if piece.is_alive() and not @figures.has(piece.id) { @figures[piece.id] = first_figure(piece) }
   }
 
-  // A fresh tank may have replaced the one that these figures were made for.
-  @figures.retain(
-    (id, figure) => figure.opacity > 0.0
-      and world.wardrobe.pieces.get(id)?.origin.species == figure.sprig.species
-  )
+  // Another tab's save may have fewer pieces than these figures were made for.
+  @figures.retain((id, figure) => figure.opacity > 0.0 and id < world.wardrobe.pieces.size)
 
   for id, edit figure in @figures {
     piece = world.wardrobe.pieces[id]

@@ -1,0 +1,67 @@
+// How the game works, and the way to start it again.
+import icons { Icon }
+import widgets/dialog
+import ./game
+import ./overlay { Overlay }
+
+pub view HelpButton() {
+  fn confirm_start_over() {
+    is_sure = await dialog.confirm(
+      "Start over with a new crab?",
+      detail: "This crab, her outfit and her album will be gone for good.",
+      accept: "Yes, start over",
+      decline: "Keep her",
+      is_destructive: true,
+    )
+
+    if not is_sure { return }
+    game.start_over()
+    game.close_overlay()
+  }
+
+  <button
+    class="icon"
+    aria-label="How it works"
+    data-tip="How it works"
+    on.click={game.open_overlay(:help)}
+  >
+    <Icon name={icons.circle_question_mark}/>
+  </button>
+  if game.overlay == :help {
+    <Overlay title="How it works">
+      <Guide/>
+      <footer>
+        <button class="ghost" on.click={await confirm_start_over()}>"Start over"</button>
+        <button class="primary" on.click={game.close_overlay()}>"Back to the tank"</button>
+      </footer>
+    </Overlay>
+  }
+}
+
+view Guide() {
+  <div class="guide">
+    <p>
+      "Decorator crabs fasten living reef to tiny hooks on their shells. This one has nine hooks, and firm opinions."
+    </p>
+    <h3>"You offer, and she chooses"</h3>
+    <p>
+      "She likes cover that matches the scenery, and a sting when there’s danger. She dislikes weight, and drag in a current. "
+      "With no room left, she’ll trade a piece only for one that she ranks higher."
+    </p>
+    <h3>"Her outfit is alive"</h3>
+    <p>
+      "By day, pieces grow if they get the light and current that they like, and fade if they don’t. "
+      "Big ones crowd their neighbors and bud onto nearby hooks. Near her weight limit, she trims the ones that she likes least."
+    </p>
+    <h3>"You arrange the tank"</h3>
+    <p>
+      "She spends the day in the spot that appeals most to her and her passengers. "
+      "Move the lamp, change the pump, or drag the cards under the tank to move the scenery, and her fashion will follow."
+    </p>
+    <h3>"Every third morning, she molts"</h3>
+    <p>
+      "Her soft new shell bears only half her usual load, so she carries over her favorites first. "
+      "The album shows each molt, every clipping’s descendants, and nine rosettes to win."
+    </p>
+  </div>
+}

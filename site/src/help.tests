@@ -1,0 +1,23 @@
+import test_tabs { css, wait }
+import ./helpers { open_game }
+
+with test_tabs
+
+test "starting over needs a yes, and then gives a new tank that runs and is saved" {
+  tab = open_game()
+  tab.type("Brightness", "35")
+  tab.click("Skip to molt")
+  tab.click("Pause")
+  tab.click("How it works")
+  tab.click("Start over")
+  tab.click("Keep her")
+  expect tab.texts(css(".date")) == ["Day 4, 09:00"]
+
+  tab.click("Start over")
+  tab.click("Yes, start over")
+  expect tab.count(css("dialog")) == 0
+  wait(3s)
+  expect tab.texts(css(".date")) == ["Day 1, 09:00"]
+  tab.reload()
+  expect tab.value("Brightness") == "90"
+}
