@@ -24,10 +24,10 @@ test "the sliders and the pump's side change each spot's light and current" {
 test "each spot shows its appeal, and the best is marked" {
   tab = open_game()
 
-  // In the meadow, shelter is 5. The lettuce scores 53 - 10 with a comfort of 83, and the fire
-  // sponge scores 11 + 12 - 9 with a comfort of 37.
+  // In the meadow, her sting takes the danger from 20 to 14. Cover less burden is 53 - 10 for the
+  // lettuce, whose comfort is 83, and 11 - 9 for the fire sponge, whose comfort is 37.
   expect tab.texts(css(".favorite strong")) == ["Green meadow"]
-  expect tab.has_text(css(".favorite .appeal"), "Appeal {5 + 43 + 27 + 14 + 12}")
+  expect tab.has_text(css(".favorite .appeal"), "Appeal {86 + 43 + 27 + 2 + 12}")
 }
 
 test "the lamp follows a drag along its rail, and stays put afterward" {

@@ -1,16 +1,34 @@
 // Where she chooses to spend the day.
 import ./comfort
 import ./piece { Piece }
-import ./tank { Spot, Tank, spot_count }
+import ./species { Percent }
+import ./tank { Spot, Surroundings, Tank, spot_count }
 import ./taste
 
-// How much a spot appeals to her in this outfit. Shelter counts for a little, so it decides while
-// she's bare. Then each piece has a say, by how well it would serve her there and how it would
-// grow.
+// How much a spot appeals to her in this outfit. Safety decides while she's bare. Then each piece
+// has a say, by how well it would hide her there and how it would grow.
 pub fn appeal(worn: [Piece], tank: Tank, spot: Spot) -> Int {
   around = tank.by_day(spot)
-  shelter = (100 - around.scenery.exposure) / 4
-  shelter + worn.sum(piece => taste.score(piece, around) + comfort.of(piece, worn, around) / 3)
+  safety(worn, around.danger) + worn.sum(piece => vote(piece, worn, around))
+}
+
+// Protection is left out, since it's worth most in the most dangerous spot and would lure her
+// there.
+fn vote(piece: Piece, worn: [Piece], around: Surroundings) -> Int {
+  appraisal = taste.appraise(piece.origin.species, piece.size, around)
+  appraisal.cover - appraisal.burden + comfort.of(piece, worn, around) / 3
+}
+
+// Stings make her bolder, until with enough of them she doesn't mind danger at all.
+fn safety(worn: [Piece], danger: Percent) -> Int {
+  armor = (worn.sum(piece => piece.origin.species.sting * piece.size) / 15).clamp(0, 100)
+  100 - danger * (100 - armor) / 100
+}
+
+// Whatever she wears, danger never makes a spot more appealing.
+pub proof fn danger_never_tempts_her(worn: [Piece], tank: Tank, spot: Spot) {
+  claim appeal(worn, Tank { ..tank, has_pufferfish: true }, spot)
+    <= appeal(worn, Tank { ..tank, has_pufferfish: false }, spot)
 }
 
 // She stays where she is unless somewhere else is better.

@@ -19,11 +19,16 @@ test "moving the lamp or the pump can change her mind" {
   expect favorite_in(:tube, Tank { lamp_position: 1040, brightness: 100, pump_side: :right })
     == :kelp
   expect favorite_in(:fire, Tank {}) == :reef
-  expect favorite_in(:fire, Tank { lamp_position: 820, has_pufferfish: true }) == :sand
+}
+
+test "the pufferfish drives her under cover, and never out onto the sand" {
+  expect favorite_in(:fire, Tank {}) == :reef
+  expect favorite_in(:fire, Tank { has_pufferfish: true }) == :grotto
+  expect favorite_in(:fire, Tank { lamp_position: 820, has_pufferfish: true }) == :grotto
 }
 
 test "an appeal, worked out by hand" {
-  // The meadow has light 85 and current 52. Shelter is 5, the lettuce scores 60 - 13, and its
-  // comfort on her crown is 73.
-  expect appeal(wearing([(:lettuce, :crown, 70)]).worn(), Tank {}, 1) == 5 + 47 + 24
+  // The meadow has light 85, current 52 and danger 20. The lettuce has cover 60 and burden 13, and
+  // its comfort on her crown is 73.
+  expect appeal(wearing([(:lettuce, :crown, 70)]).worn(), Tank {}, 1) == 80 + 47 + 24
 }
