@@ -7,7 +7,9 @@ live molt_forecast = forecast()
 
 fn forecast() -> Text {
   if game.world.is_molting() { return "Molting now" }
-  wait = game.world.next_molt - game.world.now
+
+  // It counts from the hour that the clock shows, so that the two add up.
+  wait = game.world.next_molt - game.world.now + game.world.now % clock.minutes_per_hour
   if wait <= 0 { "About to molt" } else { "Molts in {clock.span_text(wait)}" }
 }
 

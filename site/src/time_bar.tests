@@ -14,7 +14,7 @@ test "the clock can be stopped and hurried" {
   tab.click("Fast")
   wait(5s)
   expect not tab.is_visible("Paused")
-  expect clock_shows(tab) == ["Day 1, 18:00", "Molts in 2 days 14 hours"]
+  expect clock_shows(tab) == ["Day 1, 18:00", "Molts in 2 days 15 hours"]
 }
 
 test "skipping starts a molt even from a pause, and can't be done twice at once" {

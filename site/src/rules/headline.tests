@@ -18,3 +18,11 @@ test "old news gives way to what she's doing" {
   routine.skip_to_molt(edit world)
   expect of(world) == "She’s wriggling loose from her shell…"
 }
+
+test "she isn't said to have settled somewhere that she has left" {
+  var world = World(1)
+  run_hours(edit world, 1)
+  world.tank.scenery.swap(1, 2)
+  routine.step(edit world)
+  expect of(world) == "She’s heading for the green meadow."
+}
