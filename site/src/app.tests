@@ -1,5 +1,7 @@
-import test_tabs { css, wait }
-import ./helpers { caption, is_shell, open_game, tank_color }
+import test_tabs { BrowserTab, TestColor, css, wait }
+import ./helpers { caption, is_shell, open_game, open_saved, tank_color }
+import ./rules/helpers as rules
+import ./rules/world { World }
 
 with test_tabs
 
@@ -22,6 +24,24 @@ test "she walks from the open sand to the meadow" {
   expect caption(tab) == "She has settled in the green meadow for the day."
 }
 
+fn kelp_colors(tab: BrowserTab) -> List<TestColor> {
+  List.filled_by(8, i => tank_color(tab, 60.0 + 25.0 * F64(i), 260.0))
+}
+
+test "the kelp sways, unless the device asks for less motion" {
+  tab = open_game()
+  wait(1s)
+  swaying = kelp_colors(tab)
+  wait(1s)
+  expect kelp_colors(tab) != swaying
+
+  tab.set_reduced_motion(true)
+  wait(1s)
+  still = kelp_colors(tab)
+  wait(1s)
+  expect kelp_colors(tab) == still
+}
+
 test "the page and the album fit a phone" {
   tab = open_game()
   tab.resize(360, 740)
@@ -36,4 +56,14 @@ test "the page and the album fit a phone" {
 test "nothing that a person clicks or types breaks the page" {
   set_time_limit(3m)
   open_game().run_random_steps(60)
+}
+
+test "what she wears is drawn on her in the tank, on the right hooks" {
+  wardrobe = rules.wearing([(:lemon, :crown, 100), (:tube, :right_knee, 100)])
+  tab = open_saved(World { seed: 1, wardrobe, busy_until: 1000 })
+  wait(2s)
+  lemon = tank_color(tab, 602.0, 420.0)
+  expect lemon.r > 180 and lemon.g > 150 and lemon.b < 100
+  tube = tank_color(tab, 724.0, 458.0)
+  expect tube.b > tube.g + 40 and tube.r > tube.g + 20
 }

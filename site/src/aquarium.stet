@@ -55,6 +55,10 @@ fn animate(canvas: HTMLCanvasElement) {
 
     // A new crab gets a new scene, so that nothing of the last one's lingers.
     if game.world.seed != seed { (scene, seed) = (Scene(game.world), game.world.seed) }
+    if not Window.matches_media("(prefers-reduced-motion: reduce)") {
+      scene.ripple(game.world, seconds)
+    }
+
     scene.follow(game.world, seconds, game.pace)
     pen.sharpen(canvas, water.height / water.width)
     scene.draw(pen.for_canvas(canvas, water.width) else return, game.world)

@@ -8,8 +8,6 @@ pub data Ambience {
   lamp_x: F64,
   // How brightly the lamp shines, from 0 to 1.
   glow: F64,
-  // How far the water has drifted to the right.
-  drift: F64 = 0.0,
   scenery_x: Map<Scenery, F64>,
 }
 
@@ -32,7 +30,6 @@ pub fn Ambience.follow(edit self, world: World, seconds: F64) {
   goal = Ambience(world)
   @lamp_x = mix(@lamp_x, goal.lamp_x, easing(18.0, seconds))
   @glow = mix(@glow, goal.glow, easing(2.5, seconds))
-  @drift += 160.0 * flow_at(world.tank, 2) * seconds
   for scenery, x in goal.scenery_x {
     @scenery_x[scenery] = mix(@scenery_x.get(scenery) else x, x, easing(7.0, seconds))
   }

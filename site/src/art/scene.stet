@@ -16,6 +16,8 @@ import ./water
 // What the picture has to remember from one frame to the next.
 pub type Scene {
   seconds: F64 = 0.0,
+  // How far the water has drifted to the right.
+  drift: F64 = 0.0,
   ambience: Ambience,
   puppet: Puppet,
   husk: Husk = Husk {},
@@ -27,10 +29,15 @@ pub fn Scene.new(world: World) -> Scene {
   Scene { ambience: Ambience(world), puppet: Puppet(world) }
 }
 
-// The water always moves at its own speed, but she keeps up with the game's `pace`.
+// Moves what's only for show: the swaying, the rays, the bubbles and the specks.
+pub fn Scene.ripple(edit self, world: World, seconds: F64) {
+  @seconds += seconds
+  @drift += 160.0 * flow_at(world.tank, 2) * seconds
+}
+
+// Catches up with the world. She moves as fast as the game's `pace`.
 pub fn Scene.follow(edit self, world: World, seconds: F64, pace: F64) {
   her_seconds = seconds * max(pace, 1.0)
-  @seconds += seconds
   @ambience.follow(world, seconds)
   @puppet.follow(world, @passengers.handled(), her_seconds)
   @husk.follow(world, @puppet, her_seconds)
@@ -52,7 +59,7 @@ pub fn Scene.draw(self, pen: Pen, world: World) {
 
   // She gets only this lighter wash of the gloom, so that she can be seen even at night.
   water.draw_gloom(pen, lamp_x, glow, 0.28)
-  water.draw_specks(pen, @ambience.drift, (1.0 - glow).powi(3), @seconds)
+  water.draw_specks(pen, @drift, (1.0 - glow).powi(3), @seconds)
   water.draw_lamp(pen, lamp_x, glow)
 }
 
