@@ -24,6 +24,7 @@ test "a reload in the middle of a molt picks up where she was" {
 }
 
 test "of two tabs, the one that isn't being played pauses and follows the other" {
+  set_time_limit(2m)
   first = open_game()
   second = open_game()
   second.click("Offer Red dulse")

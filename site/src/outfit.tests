@@ -1,5 +1,6 @@
 import test_tabs { BrowserTab, becomes_true, css, wait }
-import ./helpers { caption, open_game }
+import ./helpers { caption, open_game, open_saved }
+import ./rules/world { World }
 
 with test_tabs
 
@@ -34,10 +35,16 @@ test "the ranking shows each piece's figures, and changes with her surroundings"
   expect names(tab) == ["Mabel", "Otis"]
 }
 
+test "at night she ranks by the dark, in which cover counts for less" {
+  tab = open_saved(World { ..World(1), now: 0 })
+  expect figures(tab, 2) == ["13", "0", "8", "5"]
+}
+
 test "her load counts what she wears, and not what's on the sand" {
   tab = open_game()
   tab.click("Offer Tube sponge")
   expect tab.texts(css(".load span")) == ["5.3 g of 22.0 g"]
+  expect tab.value(css("meter")) == "525" and tab.attribute(css("meter"), "max") == "2200"
   expect becomes_true(4s, () => caption(tab).contains("Pearl"))
 
   // The clipping weighs 2.1 g, and the other two have had an hour in which to grow.

@@ -1,4 +1,4 @@
-import test_tabs { becomes_true, css, wait }
+import test_tabs { BrowserTab, becomes_true, css, wait }
 import ../helpers { caption, open_game, open_saved }
 import ../rules/helpers as rules
 import ../rules/world { World }
@@ -85,4 +85,29 @@ test "the diary lists what has happened, with the newest first" {
     "She has settled in the green meadow for the day.",
     "She has moved in with two passengers, and plenty of bare hooks.",
   ]
+}
+
+test "the newest molt comes first, and a family's photos pick out its members" {
+  var world = World {
+    seed: 1,
+    wardrobe: rules.wearing([(:lemon, :crown, 100), (:tube, :left_knee, 100)]),
+  }
+
+  for number in 1..=2 { world.album.begin_molt(number, number * 1440, world.look()) }
+  tab = open_saved(world)
+  tab.click("Album")
+  expect tab.texts(css(".molt h3")) == ["Molt 2 Day 3, 00:00", "Molt 1 Day 2, 00:00"]
+
+  tab.click("Families")
+  expect tab.count(css(".polaroid")) == 3 and shows_lemon_sponge(tab)
+  tab.click(css(".member .name", text: "Otis"))
+  expect not shows_lemon_sponge(tab)
+}
+
+// Whether the first photo is bright yellow just above her crown.
+fn shows_lemon_sponge(tab: BrowserTab) -> Bool {
+  photo = css(".polaroid:first-child canvas")
+  scale = tab.bounding_box(photo).width / 440.0
+  color = tab.color_at(photo, 222.0 * scale, 102.0 * scale)
+  color.r > color.b + 100
 }

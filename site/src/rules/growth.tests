@@ -87,3 +87,16 @@ test "given time, one happy clipping spreads over her whole shell" {
   expect wardrobe.worn().size == 9
   expect wardrobe.pieces.any(piece => piece.origin.generation == 4)
 }
+
+test "she keeps her growing outfit trimmed, so that there's room for a clipping" {
+  var wardrobe = wearing([
+    (:breadcrumb, :left_hip, 90), (:breadcrumb, :right_hip, 90), (:breadcrumb, :crown, 90),
+  ])
+  var rng = random.new(1)
+  for hour in 0..200 {
+    _ = pass_hour(edit wardrobe, meadow, hour * 60, edit rng)
+    expect wardrobe.spare() >= 100
+  }
+
+  expect wardrobe.load() > 1800
+}

@@ -3,7 +3,7 @@ import ./helpers { finish_molt, run_hours }
 import ./hooks { Hook }
 import ./news { News }
 import ./species { Percent, Species }
-import ./tank { Side }
+import ./tank { Side, Tank }
 
 fn all_news(world: World) -> List<News> { world.diary.map(entry => entry.news) }
 
@@ -60,6 +60,47 @@ test "a clipping that's offered during a molt waits until it's over" {
   expect world.wardrobe.pieces[id].is_loose()
   run_hours(edit world, 3)
   expect world.wardrobe.pieces[id].is_worn() and world.wardrobe.pieces[id].molts_survived == 0
+}
+
+test "she judges a clipping by the light that there is now" {
+  // On the sand beside the pump, kelp's burden is 12. Its cover is 19 by day, but 12 at night.
+  rapids = Tank { scenery: [:sand, :meadow, :kelp, :reef, :grotto], pump_power: 100 }
+  for (now, is_worn) in [(12 * 60, true), (0, false)] {
+    var world = World { seed: 1, now, tank: rapids, position: 160 }
+    _ = world.offer(:kelp, 160)
+    for _ in 0..14 { step(edit world) }
+    expect not world.wardrobe.pieces[0].is_loose() and world.wardrobe.pieces[0].is_worn() == is_worn
+  }
+}
+
+test "she prowls by night, and is back in her spot by day" {
+  var world = World(1), visited = Set<Int>()
+  run_hours(edit world, 4)
+  for _ in 0..2 {
+    for _ in 0..24 {
+      run_hours(edit world, 1)
+      visited.add(world.spot())
+    }
+
+    expect world.position == middle_of(1)
+  }
+
+  expect visited.size > 1
+}
+
+test "nothing grows or buds while she's molting" {
+  var world = World(1)
+  world.next_molt = 0
+  skip_to_molt(edit world)
+  before = world.wardrobe.pieces.map(piece => piece.size)
+  finish_molt(edit world)
+  expect world.wardrobe.pieces.map(piece => piece.size) == before
+}
+
+test "the diary keeps its latest sixty entries" {
+  var world = World { seed: 1 }
+  for id in 0..61 { world.note(:budded(id)) }
+  expect all_news(world) == List.filled_by(60, i => News.budded(i + 1))
 }
 
 type Play =
