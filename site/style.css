@@ -21,7 +21,6 @@
 }
 
 .game {
-  max-width: 1560px;
   margin: 0 auto;
   padding: 0 20px 20px;
 }
@@ -70,6 +69,11 @@
 
 .game :is(h1, h2, h3) { margin-block: 0 }
 .panel h2 { font: 700 1.25rem var(--font-heading) }
+
+/* In a short window the tank shrinks, so that the clippings under it stay in view. */
+@media (min-width: 1101px) {
+  .game { max-width: clamp(1100px, 200dvh - 220px, 1560px) }
+}
 
 @media (max-width: 1100px) {
   .game { padding: 0 10px 20px }
