@@ -72,7 +72,7 @@
 
 /* In a short window the tank shrinks, so that the clippings under it stay in view. */
 @media (min-width: 1101px) {
-  .game { max-width: clamp(1100px, 200dvh - 220px, 1560px) }
+  .game { max-width: clamp(1200px, 200dvh - 220px, 1560px) }
 }
 
 @media (max-width: 1100px) {

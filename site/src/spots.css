@@ -11,7 +11,7 @@
   display: flex;
   align-items: center;
   gap: 0;
-  padding: 5px 8px 5px 2px;
+  padding: 5px 0;
   border: 1px solid var(--border);
   border-radius: 12px;
   background: var(--card);
@@ -22,7 +22,7 @@
 .spot {
   display: grid;
   justify-items: start;
-  font-size: 0.85rem;
+  font-size: 0.8rem;
   line-height: 1.3;
 }
 
@@ -43,11 +43,12 @@
 .favorite .appeal { color: #ff9aa8 }
 .favorite .appeal :global(svg) { fill: currentColor }
 
+@media (max-width: 1199px) {
+  .spots { margin: 0 }
+}
+
 @media (max-width: 720px) {
-  .spots {
-    gap: 4px;
-    margin: 0;
-  }
+  .spots { gap: 4px }
 
   .spots > :global(li) {
     flex-direction: column;
