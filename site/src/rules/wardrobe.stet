@@ -25,13 +25,29 @@ pub type Wardrobe {
   // A piece's id is its position, and its ancestry leads back to one clipping of its own species.
   claim every i, piece in @pieces { piece.id == i and has_true_ancestry(piece, @pieces) }
   claim @molts >= 0
-  // No piece is ever forgotten, and nothing changes its name, birthday or ancestry.
-  claim every method {
-    @pieces.size >= old @pieces.size
-      and every i, piece in old @pieces { @pieces[i].origin == piece.origin }
-  }
+  claim every method { @keeps_record_of(old self) }
+  // Only a molt and its hardening change what she can carry.
+  claim every method except [molt, harden] { @has_shell_of(old self) }
 
 pub Wardrobe is Json
+
+// No piece is ever forgotten, and nothing changes its name, birthday or ancestry. One that's gone
+// stays just as it was.
+pub spec fn Wardrobe.keeps_record_of(self, earlier: Wardrobe) -> Bool {
+  @pieces.size >= earlier.pieces.size and every i, piece in earlier.pieces {
+    @pieces[i].origin == piece.origin and if piece.place is :gone(_) { @pieces[i] == piece }
+  }
+}
+
+pub spec fn Wardrobe.has_shell_of(self, earlier: Wardrobe) -> Bool {
+  @molts == earlier.molts and @is_soft == earlier.is_soft
+}
+
+// No piece has been added, and every other one is as it was.
+pub spec fn Wardrobe.differs_only_in(self, id: PieceId, earlier: Wardrobe) -> Bool {
+  @pieces.size == earlier.pieces.size
+    and every other, piece in earlier.pieces { other == id or @pieces[other] == piece }
+}
 
 fn has_true_ancestry(piece: Piece, pieces: [Piece]) -> Bool {
   origin = piece.origin
@@ -89,7 +105,10 @@ pub fn Wardrobe.add_clipping(
   now: Minute,
 ) -> PieceId {
   claim result == old @pieces.size and @pieces[..result] == old @pieces
+  claim @pieces.size == result + 1
   claim @pieces[result].place == :sand(position) and @pieces[result].age(now) == 0
+  claim @pieces[result].origin.species == species and @pieces[result].origin.parent is none
+  claim @pieces[result].size == clipping_size and @pieces[result].molts_survived == 0
 
   id = @pieces.size
   name = names.for_clipping(@pieces.count(piece => piece.origin.parent is none))
@@ -106,13 +125,8 @@ pub fn Wardrobe.fasten(edit self, id: PieceId, hook: Hook) -> Bool {
   claim result == (before.is_loose() and old @is_free(hook) and before.weight() <= old @spare())
   claim if not result { identical(self, old self) }
 
-  // The piece is the same one that it was, with the same size, age and ancestry.
-  claim if result {
-    @pieces[id]
-      == Piece { ..before, place: :hook(hook), molts_survived: @pieces[id].molts_survived }
-  }
-
-  claim every other, piece in old @pieces { other == id or @pieces[other] == piece }
+  claim if result { is_now_on(hook, @pieces[id], before) }
+  claim @differs_only_in(id, old self)
 
   if not @pieces[id].is_loose() or not @is_free(hook) or @pieces[id].weight() > @spare() {
     return false
@@ -123,11 +137,21 @@ pub fn Wardrobe.fasten(edit self, id: PieceId, hook: Hook) -> Bool {
   true
 }
 
+// It's the same piece that it was, with the same size, age and ancestry. It has come through one
+// more molt if it's from her old shell, and otherwise no more.
+pub spec fn is_now_on(hook: Hook, piece: Piece, before: Piece) -> Bool {
+  piece == Piece { ..before, place: :hook(hook), molts_survived: piece.molts_survived }
+    and piece.molts_survived
+      == before.molts_survived + if before.place is :old_shell(_) { 1 } else { 0 }
+}
+
 // Ends a piece's story, unless it has already ended. The album still remembers it.
 pub fn Wardrobe.retire(edit self, id: PieceId, fate: Fate) {
   require id < @pieces.size
+  spec before = old @pieces[id]
   claim not @pieces[id].is_alive()
-  claim every other, piece in old @pieces { other == id or @pieces[other] == piece }
+  claim if before.is_alive() { @pieces[id] == Piece { ..before, place: :gone(fate) } }
+  claim @differs_only_in(id, old self)
 
   if @pieces[id].is_alive() { @pieces[id].place = :gone(fate) }
 }
@@ -135,7 +159,11 @@ pub fn Wardrobe.retire(edit self, id: PieceId, fate: Fate) {
 // Grows or shrinks a worn piece. Growth that she couldn't carry is refused.
 pub fn Wardrobe.resize(edit self, id: PieceId, size: Growth) -> Bool {
   require id < @pieces.size
-  claim if result { @pieces[id].size == size } else { identical(self, old self) }
+  spec before = old @pieces[id]
+  spec after = Piece { ..before, size }
+  claim result == (before.is_worn() and after.weight() - before.weight() <= old @spare())
+  claim if result { @pieces[id] == after } else { identical(self, old self) }
+  claim @differs_only_in(id, old self)
 
   gain = weight_of(@pieces[id].origin.species, size) - @pieces[id].weight()
   if not @pieces[id].is_worn() or gain > @spare() { return false }
@@ -146,9 +174,21 @@ pub fn Wardrobe.resize(edit self, id: PieceId, size: Growth) -> Bool {
 // Starts a worn piece's child on a free hook, if she can carry it.
 pub fn Wardrobe.bud(edit self, parent_id: PieceId, hook: Hook, now: Minute) -> PieceId? {
   require parent_id < @pieces.size
+  spec source = old @pieces[parent_id]
+  spec can_carry = weight_of(source.origin.species, bud_size) <= old @spare()
+  claim (result is not none) == (source.is_worn() and old @is_free(hook) and can_carry)
   claim if result is none { identical(self, old self) }
   claim if result is some(id) {
-    @pieces[id].origin.parent == parent_id and @pieces[id].place == :hook(hook)
+    id == old @pieces.size and @pieces.size == id + 1 and @pieces[..id] == old @pieces
+  }
+
+  claim if result is some(id) {
+    child = @pieces[id]
+    child.origin.parent == parent_id
+      and child.place == :hook(hook)
+      and child.age(now) == 0
+      and child.size == bud_size
+      and child.molts_survived == 0
   }
 
   parent = @pieces[parent_id]
@@ -176,6 +216,13 @@ pub fn Wardrobe.molt(edit self) {
   claim @pieces == (old @pieces).map(after_molt)
   claim every piece in @pieces { not piece.is_worn() }
 
+  // A molt itself loses nothing, and changes only where the pieces are.
+  claim every i, piece in old @pieces {
+    @pieces[i] == Piece { ..piece, place: @pieces[i].place }
+      and @pieces[i].place
+        == if piece.place is :hook(hook) { :old_shell(hook) } else { piece.place }
+  }
+
   @pieces = @pieces.map(after_molt)
   @molts += 1
   @is_soft = true
@@ -188,6 +235,17 @@ fn after_molt(piece: Piece) -> Piece {
 // Her new shell sets, and whatever is still on the old one is left behind.
 pub fn Wardrobe.harden(edit self) {
   claim not @is_soft and @pieces == (old @pieces).map(after_hardening)
+  claim @molts == old @molts
+
+  // She loses nothing but what's on the old shell, and all of that.
+  claim every i, piece in old @pieces {
+    @pieces[i]
+      == if piece.place is :old_shell(_) {
+        Piece { ..piece, place: :gone(:left_on_shell) }
+      } else {
+        piece
+      }
+  }
 
   @pieces = @pieces.map(after_hardening)
   @is_soft = false
