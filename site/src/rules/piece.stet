@@ -51,7 +51,12 @@ pub fn Piece.weight(self) -> Int { weight_of(@origin.species, @size) }
 // Such as "Mabel the sea lettuce".
 pub fn Piece.title(self) -> Text { "{@origin.name} the {@origin.species.label.lower_ascii()}" }
 
-pub fn Piece.age(self, now: Minute) -> Int { now - @origin.born }
+pub fn Piece.age(self, now: Minute) -> Int {
+  // It depends on nothing that a molt can change.
+  claim @origin.born + result == now
+
+  now - @origin.born
+}
 
 pub fn Piece.is_worn(self) -> Bool { @place is :hook(_) }
 

@@ -26,6 +26,9 @@ fn cover(species: Species, size: Growth, around: Surroundings) -> Int {
 fn presence(size: Growth) -> Int { 40 + size * 6 / 10 }
 
 pub fn score(piece: Piece, around: Surroundings) -> Int {
+  spec parts = appraise(piece.origin.species, piece.size, around)
+  claim result == parts.cover + parts.protection - parts.burden
+
   appraise(piece.origin.species, piece.size, around).score()
 }
 

@@ -64,6 +64,10 @@ fn has_true_ancestry(piece: Piece, pieces: [Piece]) -> Bool {
 // She can carry 22 g at first, and 4 g more after each molt, up to 42 g. A shell that's still soft
 // bears half as much.
 pub fn strength(molts: Int, is_soft: Bool) -> Int {
+  claim if molts >= 0 {
+    result * (if is_soft { 2 } else { 1 }) == min(2200 + 400 * molts, 4200)
+  }
+
   hardened = 2200 + 400 * molts.clamp(0, 5)
   if is_soft { hardened / 2 } else { hardened }
 }
@@ -91,6 +95,30 @@ pub fn Wardrobe.is_free(self, hook: Hook) -> Bool {
 
 pub fn Wardrobe.has_room_for(self, piece: Piece) -> Bool {
   piece.weight() <= @spare() and Hook.all.any(hook => @is_free(hook))
+}
+
+// The rules on hooks and weight again, from the pieces' own fields. The type's claims share
+// `is_worn` and `weight` with the code, so a slip in one of those would get past them.
+pub proof fn is_never_overdressed(wardrobe: Wardrobe, hook: Hook) {
+  spec hooked = wardrobe.pieces.filter(piece => piece.place is :hook(_))
+  spec weight = hooked.sum(piece => piece.origin.species.density * piece.size)
+  claim wardrobe.pieces.count(piece => piece.place == :hook(hook)) <= 1
+  claim weight <= strength(wardrobe.molts, wardrobe.is_soft)
+
+  // What the page shows, and what she goes by, are those same figures.
+  claim wardrobe.worn() == hooked and wardrobe.load() == weight
+  claim wardrobe.limit() == strength(wardrobe.molts, wardrobe.is_soft)
+  claim wardrobe.spare() == wardrobe.limit() - weight
+}
+
+// There's room for a piece exactly when she could fasten it to some hook.
+pub proof fn room_is_a_hook_and_the_strength(wardrobe: Wardrobe, newcomer: Piece) {
+  spec has_bare_hook = any hook: Hook {
+    every piece in wardrobe.pieces { piece.place != :hook(hook) }
+  }
+
+  claim wardrobe.has_room_for(newcomer)
+    == (has_bare_hook and wardrobe.load() + newcomer.weight() <= wardrobe.limit())
 }
 
 pub fn Wardrobe.family(self, founder: PieceId) -> List<Piece> {
