@@ -54,6 +54,34 @@ pub fn on_hook(piece: Piece, hook: Hook, worn: [Piece], around: Surroundings) ->
   exposure(hook, piece.size, worn, around).comfort_for(piece.origin.species)
 }
 
+// A hook suits a piece just as well once she has put that piece on.
+pub proof fn is_not_its_own_rival(
+  before: [Piece],
+  after: [Piece],
+  id: Int,
+  hook: Hook,
+  around: Surroundings,
+) {
+  require 0 <= id < before.size and after.size == before.size and after[id].size == before[id].size
+  require every i, piece in before { i == id or after[i] == piece }
+  claim on_hook(before[id], hook, after.filter(piece => piece.is_worn()), around)
+    == on_hook(before[id], hook, before.filter(piece => piece.is_worn()), around)
+
+  only_bigger_pieces_count(:seaweed, hook, before[id].size, before, after)
+  only_bigger_pieces_count(:sponge, hook, before[id].size, before, after)
+}
+
+proof fn only_bigger_pieces_count(kind: Kind, hook: Hook, size: Growth, a: [Piece], b: [Piece]) {
+  require a.size == b.size
+  require every i, piece in a { b[i] == piece or max(piece.size, b[i].size) <= size }
+  claim count_rivals(kind, hook, size, a.filter(piece => piece.is_worn()))
+    == count_rivals(kind, hook, size, b.filter(piece => piece.is_worn()))
+
+  if a.size > 0 {
+    only_bigger_pieces_count(kind, hook, size, a[..a.size - 1], b[..b.size - 1])
+  }
+}
+
 // A piece's comfort where it's worn, or 0 if it isn't.
 pub fn of(piece: Piece, worn: [Piece], around: Surroundings) -> Percent {
   on_hook(piece, piece.hook() else return 0, worn, around)

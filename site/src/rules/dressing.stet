@@ -5,7 +5,7 @@ import ./hooks { Hook }
 import ./piece { Piece, PieceId }
 import ./tank { Surroundings }
 import ./taste { score }
-import ./wardrobe { Wardrobe }
+import ./wardrobe { Wardrobe, is_now_on }
 
 pub type Verdict = fastened | swapped_for(PieceId) | not_worth_it | no_room
 
@@ -31,6 +31,34 @@ pub fn try_on(
     }
   }
 
+  // She trades whenever that would get her a better piece, and gives up the worst one that will do.
+  claim (result == :no_room)
+    == (score(offered, around) > 0 and not has_room and not any piece in old wardrobe.pieces {
+      is_worth_trading(old wardrobe, piece, offered, around)
+    })
+
+  claim if result is :swapped_for(loser) {
+    given_up = old wardrobe.pieces[loser]
+    is_worth_trading(old wardrobe, given_up, offered, around)
+      and wardrobe.pieces[loser] == Piece { ..given_up, place: :gone(:replaced) }
+      and every other in old wardrobe.pieces {
+        if is_worth_trading(old wardrobe, other, offered, around) {
+          score(given_up, around) <= score(other, around)
+        }
+      }
+  }
+
+  claim if result is :fastened | :swapped_for(_) {
+    is_put_on(wardrobe, offered, daylight)
+  } else {
+    wardrobe.pieces[id] == Piece { ..offered, place: :gone(:declined) }
+  }
+
+  claim wardrobe.pieces.size == old wardrobe.pieces.size and wardrobe.has_shell_of(old wardrobe)
+  claim every i, piece in old wardrobe.pieces {
+    i == id or result == :swapped_for(i) or wardrobe.pieces[i] == piece
+  }
+
   piece = copy wardrobe.pieces[id]
   if score(piece, around) <= 0 {
     wardrobe.retire(id, :declined)
@@ -52,6 +80,29 @@ pub fn try_on(
   :swapped_for(outranked)
 }
 
+spec fn is_worth_trading(
+  wardrobe: Wardrobe,
+  piece: Piece,
+  offered: Piece,
+  around: Surroundings,
+) -> Bool {
+  piece.is_worn()
+    and score(piece, around) < score(offered, around)
+    and wardrobe.load() - piece.weight() + offered.weight() <= wardrobe.limit()
+}
+
+// A piece that was loose is now worn, unchanged, and no free hook would suit it better.
+pub spec fn is_put_on(wardrobe: Wardrobe, loose: Piece, daylight: Surroundings) -> Bool {
+  piece = wardrobe.pieces.get(loose.id) else return false
+  hook = piece.hook() else return false
+  is_now_on(hook, piece, loose) and every other: Hook {
+    if wardrobe.is_free(other) {
+      comfort.on_hook(loose, other, wardrobe.worn(), daylight)
+        <= comfort.on_hook(loose, hook, wardrobe.worn(), daylight)
+    }
+  }
+}
+
 // The lowest ranked piece that the newcomer beats, among those whose going would make room for it.
 fn piece_to_give_up(wardrobe: Wardrobe, newcomer: Piece, around: Surroundings) -> PieceId? {
   shortfall = newcomer.weight() - wardrobe.spare()
@@ -69,11 +120,20 @@ fn piece_to_give_up(wardrobe: Wardrobe, newcomer: Piece, around: Surroundings) -
 fn put_on(edit wardrobe: Wardrobe, id: PieceId, daylight: Surroundings) {
   proved require id < wardrobe.pieces.size and wardrobe.pieces[id].is_loose()
   proved require wardrobe.has_room_for(wardrobe.pieces[id])
+  claim is_put_on(wardrobe, old wardrobe.pieces[id], daylight)
+  claim wardrobe.differs_only_in(id, old wardrobe) and wardrobe.has_shell_of(old wardrobe)
 
+  spec before = wardrobe.pieces
   worn = wardrobe.worn()
   free = Hook.all.filter(hook => wardrobe.is_free(hook))
   best = free.max_by(hook => comfort.on_hook(wardrobe.pieces[id], hook, worn, daylight))
   _ = wardrobe.fasten(id, best else panic("there's room, so a hook is free"))
+  prove every hook: Hook {
+    comfort.on_hook(before[id], hook, wardrobe.worn(), daylight)
+      == comfort.on_hook(before[id], hook, worn, daylight)
+  } by {
+    comfort.is_not_its_own_rival(before, wardrobe.pieces, id, hook, daylight)
+  }
 }
 
 // The piece that she'll take next from her old shell, or none if she has all that she wants.
@@ -104,10 +164,13 @@ pub fn carry_over(
 ) -> PieceId? {
   claim result == next_keepsake(old wardrobe, around)?.id
   claim if result is some(id) {
-    wardrobe.pieces[id].is_worn()
-      and wardrobe.pieces[id].origin == old wardrobe.pieces[id].origin
-      and wardrobe.pieces[id].size == old wardrobe.pieces[id].size
+    is_put_on(wardrobe, old wardrobe.pieces[id], daylight)
+      and wardrobe.differs_only_in(id, old wardrobe)
+  } else {
+    identical(wardrobe, old wardrobe)
   }
+
+  claim wardrobe.has_shell_of(old wardrobe)
 
   id = try next_keepsake(wardrobe, around)?.id
   put_on(edit wardrobe, id, daylight)
