@@ -25,8 +25,13 @@ pub fn pass_hour(
   now: Minute,
   edit rng: Rng,
 ) -> List<News> {
+  claim has_only_grown(wardrobe, old wardrobe) and has_only_budded(wardrobe, old wardrobe, now)
+
   var happenings = grow(edit wardrobe, around)
   for parent in wardrobe.worn() {
+    invariant has_only_grown(wardrobe, old wardrobe)
+      and has_only_budded(wardrobe, old wardrobe, now)
+
     if not rng.chance(hourly_chance_of_budding) { continue }
     hook = rng.choice(parent.hook()?.neighbors() else []) else continue
     if spread(edit wardrobe, parent.id, hook, around, now) is some(news) { happenings.push(news) }
@@ -36,11 +41,43 @@ pub fn pass_hour(
   happenings
 }
 
+// A worn piece may have changed size, withered or been smothered, but hasn't moved. Nothing has
+// happened to any other piece.
+pub spec fn has_only_grown(wardrobe: Wardrobe, earlier: Wardrobe) -> Bool {
+  wardrobe.keeps_record_of(earlier)
+    and wardrobe.has_shell_of(earlier)
+    and every i, was in earlier.pieces {
+      piece = wardrobe.pieces[i]
+      if was.is_worn() {
+        piece.molts_survived == was.molts_survived
+          and (piece.place == was.place or piece.place is :gone(:withered | :overgrown))
+      } else {
+        piece == was
+      }
+    }
+}
+
+// Each new piece is a bud that was born just now.
+pub spec fn has_only_budded(wardrobe: Wardrobe, earlier: Wardrobe, now: Minute) -> Bool {
+  every i in earlier.pieces.size..wardrobe.pieces.size {
+    piece = wardrobe.pieces[i]
+    piece.origin.born == now
+      and piece.origin.parent is not none
+      and not piece.is_loose()
+      and piece.molts_survived == 0
+  }
+}
+
 // Her favorites grow first, so they get whatever weight she has to spare.
 fn grow(edit wardrobe: Wardrobe, around: Surroundings) -> List<News> {
+  claim has_only_grown(wardrobe, old wardrobe) and wardrobe.pieces.size == old wardrobe.pieces.size
+
   var happenings = List<News>()
   worn = taste.ranked(wardrobe.worn(), around)
   for piece in worn {
+    invariant has_only_grown(wardrobe, old wardrobe)
+      and wardrobe.pieces.size == old wardrobe.pieces.size
+
     size = min(piece.size + comfort.mood_of(piece, worn, around).hourly_growth, full_size)
     if size >= smallest_size {
       _ = wardrobe.resize(piece.id, size)
@@ -61,6 +98,17 @@ fn spread(
   around: Surroundings,
   now: Minute,
 ) -> News? {
+  claim has_only_grown(wardrobe, old wardrobe) and has_only_budded(wardrobe, old wardrobe, now)
+
+  // No piece is smothered unless a bud takes its hook and the diary says so.
+  claim every i, was in old wardrobe.pieces {
+    if wardrobe.pieces[i] != was {
+      result is some(:overgrew(bud, loser))
+        and loser == i
+        and wardrobe.pieces.get(bud)?.place == was.place
+    }
+  }
+
   parent = copy wardrobe.pieces[id]
   worn = wardrobe.worn()
   if parent.size < budding_size or not is_growing(parent, worn, around) { return none }
@@ -86,8 +134,38 @@ fn is_growing(piece: Piece, worn: [Piece], around: Surroundings) -> Bool {
 
 // She snips back her least favorite piece that's big enough to lose some.
 fn trim(edit wardrobe: Wardrobe, around: Surroundings) {
+  claim has_only_grown(wardrobe, old wardrobe) and wardrobe.pieces.size == old wardrobe.pieces.size
+
+  // A piece is trimmed only if she likes every other big one at least as much, and it's never lost.
+  claim every i, was in old wardrobe.pieces {
+    if wardrobe.pieces[i] != was {
+      wardrobe.pieces[i].place == was.place
+        and wardrobe.pieces[i].size == was.size - snip
+        and every other in old wardrobe.pieces {
+          if other.is_worn() and other.size >= clipping_size + snip {
+            taste.score(was, around) <= taste.score(other, around)
+          }
+        }
+    }
+  }
+
   if wardrobe.spare() >= headroom { return }
   worn = taste.ranked(wardrobe.worn(), around)
   piece = worn.last_where(piece => piece.size >= clipping_size + snip) else return
+  prove every other in wardrobe.pieces {
+    if other.is_worn() { worn.has(other) }
+  }
+
+  prove every j in 0..worn.size {
+    every i in 0..j { taste.score(worn[i], around) >= taste.score(worn[j], around) }
+  }
+
+  prove wardrobe.pieces[piece.id] == piece
+  prove every other in worn {
+    if other.size >= clipping_size + snip {
+      taste.score(piece, around) <= taste.score(other, around)
+    }
+  }
+
   _ = wardrobe.resize(piece.id, piece.size - snip)
 }

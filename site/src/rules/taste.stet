@@ -35,7 +35,11 @@ pub fn score(piece: Piece, around: Surroundings) -> Int {
 // Puts her favorite first. Pieces that tie stay in the order given.
 pub fn ranked(pieces: [Piece], around: Surroundings) -> List<Piece> {
   claim is_permutation(result, pieces)
-  claim every i in 1..result.size { score(result[i - 1], around) >= score(result[i], around) }
+  claim every later in 0..result.size {
+    every earlier in 0..later {
+      score(result[earlier], around) >= score(result[later], around)
+    }
+  }
 
   pieces.sorted_by(piece => -score(piece, around))
 }
