@@ -25,12 +25,48 @@ const stepping_out_time = 60
 const keepsake_time = 35
 
 pub fn step(edit world: World) {
+  claim world.follows(old world) and world.now == old world.now + step_minutes
+  claim world.tank == old world.tank
+  claim if (old world).is_consistent() {
+    world.is_consistent()
+      and every i, was in old world.wardrobe.pieces { can_become(was, world.wardrobe.pieces[i]) }
+  }
+
+  // What she can carry changes only as she leaves her shell, and as the new one sets.
+  claim world.wardrobe.has_shell_of(old world.wardrobe) or match old world.activity {
+    :molting => world.wardrobe.is_soft and world.wardrobe.molts == old world.wardrobe.molts + 1
+    :picking_over => not world.wardrobe.is_soft and world.wardrobe.molts == old world.wardrobe.molts
+    else => false
+  }
+
+  // At night and through a molt, no piece is born, and none changes size.
+  claim if old world.is_molting() or not clock.is_daytime(world.now) {
+    world.wardrobe.pieces.size == old world.wardrobe.pieces.size
+      and every i, piece in old world.wardrobe.pieces {
+        world.wardrobe.pieces[i].size == piece.size
+      }
+  }
+
   world.now += step_minutes
   if world.now % minutes_per_hour == 0 { pass_hour(edit world) }
   if world.now >= world.busy_until { act(edit world) }
 
   // The judges wait until she has finished changing.
   if not world.is_molting() { world.album.judge(world.look(), world.now) }
+}
+
+// Where one step can take a piece. It never moves from hook to hook, and it counts another molt
+// just when it's carried over.
+spec fn can_become(was: Piece, piece: Piece) -> Bool {
+  is_carried_over = was.place is :old_shell(_) and piece.place is :hook(_)
+  piece.molts_survived == was.molts_survived + (if is_carried_over { 1 } else { 0 })
+    and (piece.place == was.place or match was.place {
+      :sand(_) => piece.place is :hook(_) | :gone(:declined)
+      :hook(hook) =>
+        piece.place == :old_shell(hook) or piece.place is :gone(:replaced | :withered | :overgrown)
+      :old_shell(_) => piece.place is :hook(_) | :gone(:left_on_shell)
+      :gone(_) => false
+    })
 }
 
 fn act(edit world: World) {
@@ -44,6 +80,10 @@ fn act(edit world: World) {
 
 // Runs the tank until she's about to molt.
 pub fn skip_to_molt(edit world: World) {
+  claim world.follows(old world) and world.is_molting()
+  claim world.wardrobe.has_shell_of(old world.wardrobe)
+  claim if (old world).is_consistent() { world.is_consistent() }
+
   while not world.is_molting() { step(edit world) }
 }
 

@@ -40,8 +40,28 @@ pub Activity is Json
 pub Entry is Json
 pub World is Json
 
+// It's the same game, at the same time or later. A piece's age is the time since its birthday, so
+// this is what keeps every age true.
+pub spec fn World.follows(self, earlier: World) -> Bool {
+  @now >= earlier.now
+    and @wardrobe.keeps_record_of(earlier.wardrobe)
+    and every i in earlier.wardrobe.pieces.size..@wardrobe.pieces.size {
+      earlier.now <= @wardrobe.pieces[i].origin.born <= @now
+    }
+}
+
+// No piece has a negative age, and she's soft and has an old shell only while she picks it over. A
+// new world is like this, and every step and offer keeps it so.
+pub spec fn World.is_consistent(self) -> Bool {
+  @wardrobe.is_soft == (@activity == :picking_over) and every piece in @wardrobe.pieces {
+    piece.origin.born <= @now and if piece.place is :old_shell(_) { @wardrobe.is_soft }
+  }
+}
+
 // She arrives with two passengers from her home reef.
 pub fn World.new(seed: u32) -> World {
+  claim result.is_consistent()
+
   var world = World { seed }
   world.arrive_with(:lettuce, :left_shoulder, 55)
   world.arrive_with(:fire, :right_brow, 45)
@@ -82,6 +102,19 @@ pub fn World.note(edit self, news: News) {
 
 // Drops a clipping into the tank, unless too many are lying there already.
 pub fn World.offer(edit self, species: Species, position: Position) -> PieceId? {
+  claim @follows(old self) and identical(self, World { ..old self, wardrobe: @wardrobe })
+  claim @wardrobe.has_shell_of(old @wardrobe)
+  claim if (old self).is_consistent() { @is_consistent() }
+  claim (result is none) == (old @wardrobe.on_sand().size >= most_on_sand)
+  claim if result is some(id) {
+    @wardrobe.pieces.size == id + 1
+      and @wardrobe.pieces[..id] == old @wardrobe.pieces
+      and @wardrobe.pieces[id].origin.species == species
+      and @wardrobe.pieces[id].place is :sand(_)
+  } else {
+    identical(self, old self)
+  }
+
   if @wardrobe.on_sand().size >= most_on_sand { return none }
   @wardrobe.add_clipping(species, position.clamp(70, tank.width - 70), @now)
 }
