@@ -59,6 +59,9 @@ pub fn try_on(
     i == id or result == :swapped_for(i) or wardrobe.pieces[i] == piece
   }
 
+  claim before score(_, judged_by) { judged_by == around }
+  claim before put_on(_, _, light) { light == daylight }
+
   piece = copy wardrobe.pieces[id]
   if score(piece, around) <= 0 {
     wardrobe.retire(id, :declined)
@@ -105,6 +108,10 @@ pub spec fn is_put_on(wardrobe: Wardrobe, loose: Piece, daylight: Surroundings) 
 
 // The lowest ranked piece that the newcomer beats, among those whose going would make room for it.
 fn piece_to_give_up(wardrobe: Wardrobe, newcomer: Piece, around: Surroundings) -> PieceId? {
+  claim if result is some(id) {
+    id < wardrobe.pieces.size and is_worth_trading(wardrobe, wardrobe.pieces[id], newcomer, around)
+  }
+
   shortfall = newcomer.weight() - wardrobe.spare()
   candidates = wardrobe.pieces.filter(
     piece => piece.is_worn()
@@ -171,6 +178,8 @@ pub fn carry_over(
   }
 
   claim wardrobe.has_shell_of(old wardrobe)
+  claim before score(_, judged_by) { judged_by == around }
+  claim before put_on(_, _, light) { light == daylight }
 
   id = try next_keepsake(wardrobe, around)?.id
   put_on(edit wardrobe, id, daylight)

@@ -26,6 +26,8 @@ pub fn pass_hour(
   edit rng: Rng,
 ) -> List<News> {
   claim has_only_grown(wardrobe, old wardrobe) and has_only_budded(wardrobe, old wardrobe, now)
+  claim before taste.score(_, judged_by) { judged_by == around }
+  claim before comfort.exposure(_, _, _, grown_in) { grown_in == around }
 
   var happenings = grow(edit wardrobe, around)
   for parent in wardrobe.worn() {

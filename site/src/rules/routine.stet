@@ -5,7 +5,8 @@ import ./dressing
 import ./growth
 import ./habits
 import ./piece { Piece, PieceId }
-import ./tank { Position, Spot, middle_of, spot_count }
+import ./tank { Position, Spot, Surroundings, middle_of, spot_count }
+import ./taste
 import ./world { Activity, World, molt_after }
 
 pub const step_minutes = 5
@@ -47,12 +48,31 @@ pub fn step(edit world: World) {
       }
   }
 
+  // Whatever she ranks, she ranks in her present surroundings. Her passengers grow, and get their
+  // hooks, by the daylight in the spot where she stands.
+  claim before taste.score(_, around) {
+    around == surroundings_at(old world.now + step_minutes, old world)
+  }
+
+  claim before growth.pass_hour(_, around) { around == daylight_in(old world) }
+  claim before dressing.put_on(_, _, daylight) { daylight == daylight_in(old world) }
+
   world.now += step_minutes
   if world.now % minutes_per_hour == 0 { pass_hour(edit world) }
   if world.now >= world.busy_until { act(edit world) }
 
   // The judges wait until she has finished changing.
   if not world.is_molting() { world.album.judge(world.look(), world.now) }
+}
+
+// These two leave World's own methods alone, so that a slip in one of those is noticed.
+spec fn daylight_in(world: World) -> Surroundings {
+  world.tank.by_day(tank.spot_at(world.position))
+}
+
+spec fn surroundings_at(now: Int, world: World) -> Surroundings {
+  is_lamp_on = 5 * 60 <= now % (24 * 60) < 23 * 60
+  if is_lamp_on { daylight_in(world) } else { Surroundings { ..daylight_in(world), light: 5 } }
 }
 
 // Where one step can take a piece. It never moves from hook to hook, and it counts another molt
@@ -70,6 +90,21 @@ spec fn can_become(was: Piece, piece: Piece) -> Bool {
 }
 
 fn act(edit world: World) {
+  spec around = (old world).around()
+
+  // She never puts on a piece that's more burden than help, and never lets a good one go while she
+  // has room for it.
+  claim every i, was in old world.wardrobe.pieces {
+    piece = world.wardrobe.pieces[i]
+    if was.is_loose() and piece.is_worn() { taste.score(was, around) > 0 }
+  }
+
+  claim every i, was in old world.wardrobe.pieces {
+    if was.is_loose() and not world.wardrobe.pieces[i].is_alive() {
+      taste.score(was, around) <= 0 or not old world.wardrobe.has_room_for(was)
+    }
+  }
+
   match world.activity {
     :resting | :walking => choose_what_to_do(edit world)
     :inspecting(id) => decide_on(edit world, id)

@@ -1,7 +1,8 @@
 import json
-import ./helpers { finish_molt, run_hours }
+import ./helpers { finish_molt, ids, run_hours, wearing }
 import ./hooks { Hook }
 import ./news { News }
+import ./piece { Place }
 import ./species { Percent, Species }
 import ./tank { Side, Tank }
 
@@ -70,6 +71,69 @@ test "she judges a clipping by the light that there is now" {
     _ = world.offer(:kelp, 160)
     for _ in 0..14 { step(edit world) }
     expect not world.wardrobe.pieces[0].is_loose() and world.wardrobe.pieces[0].is_worn() == is_worn
+  }
+}
+
+// Takes the step in which she decides on a clipping at her feet, and returns where that puts it.
+fn place_for(species: Species, take world: World) -> Place {
+  id = world.offer(species, world.position) else panic("there's room")
+  world.activity = :inspecting(id)
+  step(edit world)
+  world.wardrobe.pieces[id].place
+}
+
+test "she judges a clipping where she stands, and not in her favorite spot" {
+  // With the lamp turned down, kelp's cover is 11. Its burden is 12 beside the pump, and 5 in the
+  // grotto.
+  tank = Tank { scenery: [:sand, :meadow, :kelp, :reef, :grotto], pump_power: 100, brightness: 0 }
+  by_the_pump = World { seed: 1, tank, position: middle_of(0) }
+  expect favorite_spot(by_the_pump) == 4
+  expect place_for(:kelp, by_the_pump) == :gone(:declined)
+  expect place_for(:kelp, World { ..by_the_pump, position: middle_of(4) }) is :hook(_)
+}
+
+test "she chooses a hook by the daylight where she stands, even at night" {
+  // Dulse likes a light of 40. The sand has 70 by day, so a shaded hip is best, and the grotto has
+  // 11, so her crown is. In the dark it would be her crown in both.
+  for now in [12 * 60, 0] {
+    expect place_for(:dulse, World { seed: 1, now, position: middle_of(2) }) == :hook(:left_hip)
+    expect place_for(:dulse, World { seed: 1, now, position: middle_of(4) }) == :hook(:crown)
+  }
+}
+
+test "her passengers grow by the spot where she stands, and not by her favorite" {
+  // Its comfort is 73 in the meadow, 89 on the sand and 29 in the grotto.
+  wardrobe = wearing([(:lettuce, :crown, 50)])
+  for (spot, size) in [(1, 51), (2, 53), (4, 49)] {
+    var world = World { seed: 1, now: 8 * 60 + 55, wardrobe, position: middle_of(spot) }
+    expect favorite_spot(world) == 1
+    step(edit world)
+    expect world.wardrobe.pieces[0].size == size
+  }
+}
+
+test "she trims the piece that she likes least where she stands" {
+  // The fire sponge scores lowest in the meadow, and the tube sponge on the reef. In the meadow the
+  // tube sponge fades by a point.
+  wardrobe =
+    wearing([(:fire, :left_hip, 100), (:tube, :right_hip, 100), (:breadcrumb, :crown, 100)])
+  for (spot, sizes) in [(1, [88, 99, 100]), (3, [100, 88, 100])] {
+    var world = World { seed: 1, now: 8 * 60 + 55, wardrobe, position: middle_of(spot) }
+    expect favorite_spot(world) == 3
+    step(edit world)
+    expect world.wardrobe.pieces.map(piece => Int(piece.size)) == sizes
+  }
+}
+
+test "she picks over her old shell by the scenery that's there now, even if it has just been moved" {
+  // Her soft shell bears only one of the two, and each is best against its own color.
+  wardrobe = wearing([(:fire, :left_hip, 100), (:tube, :right_hip, 100)])
+  for (scenery, kept) in [(3, 0), (4, 1)] {
+    var world = World { seed: 1, wardrobe, activity: :molting }
+    step(edit world)
+    world.tank.scenery.swap(world.spot(), scenery)
+    finish_molt(edit world)
+    expect ids(world.wardrobe.worn()) == [kept]
   }
 }
 

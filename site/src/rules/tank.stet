@@ -46,11 +46,17 @@ pub Tank is Json
 pub fn middle_of(spot: Spot) -> Position { margin + spot * spot_width + spot_width / 2 }
 
 pub fn spot_at(position: Position) -> Spot {
+  claim every other: Spot {
+    (middle_of(result) - position).abs() <= (middle_of(other) - position).abs()
+  }
+
   ((position - margin) / spot_width).clamp(0, spot_count - 1)
 }
 
 // The surroundings while the lamp is on.
 pub fn Tank.by_day(self, spot: Spot) -> Surroundings {
+  claim result.scenery == @scenery[spot]
+
   scenery = @scenery[spot]
   danger = if @has_pufferfish { scenery.exposure } else { scenery.exposure / 4 }
   Surroundings { scenery, light: @light_at(spot), current: @current_at(spot), danger }

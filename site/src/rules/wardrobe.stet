@@ -179,6 +179,8 @@ pub fn Wardrobe.retire(edit self, id: PieceId, fate: Fate) {
   spec before = old @pieces[id]
   claim not @pieces[id].is_alive()
   claim if before.is_alive() { @pieces[id] == Piece { ..before, place: :gone(fate) } }
+  claim @load() == old @load() - before.worn_weight()
+  claim if before.place is :hook(hook) { @is_free(hook) }
   claim @differs_only_in(id, old self)
 
   if @pieces[id].is_alive() { @pieces[id].place = :gone(fate) }
