@@ -4,11 +4,17 @@ import widgets/tooltips
 import ./album/album { AlbumButton }
 import ./aquarium { Aquarium }
 import ./controls { Controls }
+import ./game
 import ./help { HelpButton }
 import ./outfit { Outfit }
+import ./rules/playthrough { Playthrough }
 import ./spots { Spots }
 import ./time_bar { TimeBar }
 import ./tray { Tray }
+
+// The game is replaced only when a save is loaded, or when the player has agreed to start over.
+claim never uses Playthrough.new except [game.resume, game.follow_other_tab, game.start_over]
+claim before game.start_over() { dialog.confirm returned true }
 
 view Page() {
   <div class="game dark">

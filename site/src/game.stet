@@ -2,7 +2,7 @@
 import storage
 import widgets/toasts
 import ./rules/clock
-import ./rules/routine
+import ./rules/playthrough { Playthrough }
 import ./rules/species { Species }
 import ./rules/tank { Position, Tank }
 import ./rules/world { World }
@@ -20,7 +20,8 @@ pub type Overlay = album | help
 
 live saved = storage.slot("crab", World(0), on.outside_change: follow_other_tab())
 
-pub var world = @saved.found else new_world()
+var playthrough = resume()
+pub live world = @playthrough.world
 pub var speed = Speed.normal
 
 // Time waits while something covers the tank.
@@ -40,11 +41,13 @@ var step_progress = 0.0
 
 fn new_world() -> World { World(u32(Random.below(1_000_000_000))) }
 
+fn resume() -> Playthrough { Playthrough(@saved.found else new_world()) }
+
 fn save() { @saved.set(@world) }
 
 // Two running tabs would overwrite each other's saves, so the one that hears of the other stops.
 fn follow_other_tab() {
-  @world = @saved.found else return
+  @playthrough = Playthrough(@saved.found else return)
   if @speed == :paused { return }
   @speed = :paused
   toasts.show("The tank is open in another tab, so it’s paused here.")
@@ -74,7 +77,7 @@ pub fn pass_time(seconds: F64) {
   @step_progress += seconds * steps_per_second * @pace
   while @step_progress >= 1.0 {
     @step_progress -= 1.0
-    celebrating(() => routine.step(edit @world))
+    celebrating(() => @playthrough.step())
     if @world.now % clock.minutes_per_hour == 0 or @world.diary.last()?.at == @world.now { save() }
   }
 }
@@ -89,14 +92,14 @@ pub fn open_overlay(chosen: Overlay) { @overlay = chosen }
 pub fn close_overlay() { @overlay = none }
 
 pub fn skip_to_molt() {
-  celebrating(() => routine.skip_to_molt(edit @world))
+  celebrating(() => @playthrough.skip_to_molt())
   if @speed == :paused { @speed = :normal }
   save()
 }
 
 // Drops a clipping at a place along the tank, or else beside her.
 pub fn offer(species: Species, position: Position? = none) {
-  if @world.offer(species, position else @world.within_reach()) is none {
+  if @playthrough.offer(species, position else @world.within_reach()) is none {
     toasts.show("The sand is full. Let her look at those first.", kind: :warning)
   }
 
@@ -104,11 +107,11 @@ pub fn offer(species: Species, position: Position? = none) {
 }
 
 pub fn arrange(tank: Tank) {
-  @world.tank = tank
+  @playthrough.arrange(tank)
   save()
 }
 
 pub fn start_over() {
-  @world = new_world()
+  @playthrough = Playthrough(new_world())
   set_speed(:normal)
 }
