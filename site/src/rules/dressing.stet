@@ -112,6 +112,12 @@ fn piece_to_give_up(wardrobe: Wardrobe, newcomer: Piece, around: Surroundings) -
     id < wardrobe.pieces.size and is_worth_trading(wardrobe, wardrobe.pieces[id], newcomer, around)
   }
 
+  claim every other in wardrobe.pieces {
+    if is_worth_trading(wardrobe, other, newcomer, around) {
+      result is some(id) and score(wardrobe.pieces[id], around) <= score(other, around)
+    }
+  }
+
   shortfall = newcomer.weight() - wardrobe.spare()
   candidates = wardrobe.pieces.filter(
     piece => piece.is_worn()

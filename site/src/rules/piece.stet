@@ -42,7 +42,12 @@ pub Place is Json
 pub Piece is Json
 
 // Weights are in hundredths of a gram.
-pub fn weight_of(species: Species, size: Growth) -> Int { species.density * size }
+pub fn weight_of(species: Species, size: Growth) -> Int {
+  // Nothing is weightless, so nothing gets around her limit.
+  claim result > 0
+
+  species.density * size
+}
 
 pub fn grams_text(weight: Int) -> Text { "{(F64(weight) / 100.0).to_fixed(1)} g" }
 

@@ -61,6 +61,33 @@ fn has_true_ancestry(piece: Piece, pieces: [Piece]) -> Bool {
     and origin.generation - 1 == parent.origin.generation
 }
 
+// Going from parent to parent always ends at the piece's founder, a clipping of its own species,
+// and its generation counts the pieces on the way.
+pub proof fn descends_from_a_clipping(wardrobe: Wardrobe, id: PieceId) {
+  require id < wardrobe.pieces.size
+  decreases id
+
+  spec origin = wardrobe.pieces[id].origin
+  spec line = lineage(wardrobe.pieces, id)
+  claim line.size == origin.generation and line.first()?.id == origin.founder
+  claim line.size > 0 and line[0].origin.parent is none
+  claim every ancestor in line { ancestor.origin.species == origin.species }
+
+  if origin.parent is some(parent) { descends_from_a_clipping(wardrobe, parent) }
+}
+
+// A piece's ancestors, oldest first, and then the piece itself.
+spec fn lineage(pieces: [Piece], id: PieceId) -> [Piece] {
+  decreases id
+
+  piece = pieces.get(id) else return []
+  if piece.origin.parent is some(parent) and parent < id {
+    lineage(pieces, parent) + [piece]
+  } else {
+    [piece]
+  }
+}
+
 // She can carry 22 g at first, and 4 g more after each molt, up to 42 g. A shell that's still soft
 // bears half as much.
 pub fn strength(molts: Int, is_soft: Bool) -> Int {

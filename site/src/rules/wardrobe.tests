@@ -56,3 +56,29 @@ test "saved text that breaks a rule isn't read" {
   expect json.try_decode<Wardrobe>(text.replace(`"is_soft":false`, `"is_soft":true`)) is none
   expect json.try_decode<Wardrobe>(text.replace(`"founder":1`, `"founder":0`)) is none
 }
+
+// A wardrobe's saved text, with nothing to check that these pieces keep its rules.
+fn saved_with(pieces: List<Piece>) -> Text {
+  "\{\"pieces\":{json.encode(pieces)},\"molts\":0,\"is_soft\":false}"
+}
+
+test "a save is refused if any part of a bud's ancestry is false" {
+  var wardrobe = wearing([(:kelp, :left_knee, 30), (:kelp, :crown, 80)])
+  _ = wardrobe.bud(1, :left_brow, 60)
+  expect json.try_decode<Wardrobe>(saved_with(wardrobe.pieces)) == wardrobe
+
+  origin = wardrobe.pieces[2].origin
+  for forged in [
+    Origin { ..origin, species: :dulse },
+    Origin { ..origin, founder: 0 },
+    Origin { ..origin, generation: 3 },
+    Origin { ..origin, parent: 0 },
+    Origin { ..origin, parent: 2 },
+    Origin { ..origin, parent: 3 },
+    Origin { ..origin, parent: none },
+  ] {
+    var pieces = copy wardrobe.pieces
+    pieces[2].origin = forged
+    expect json.try_decode<Wardrobe>(saved_with(pieces)) is none
+  }
+}
