@@ -1,5 +1,5 @@
 import random
-import ./helpers { wearing }
+import ./helpers { random_outfit, random_surroundings, wearing }
 
 const meadow = Surroundings { scenery: :meadow, light: 80, current: 50, danger: 20 }
 
@@ -72,6 +72,23 @@ test "near her limit, she trims her least favorite large piece" {
   expect sizes(wardrobe) == [100, 88, 100, 30]
 }
 
+test "she doesn't trim until she has less than 2.5 g to spare" {
+  var wardrobe = wearing([(:fire, :left_hip, 100), (:fire, :right_hip, 100), (:tube, :crown, 50)])
+  trim(edit wardrobe, meadow)
+  expect wardrobe.spare() == 250
+}
+
+test "at her limit, a bud can still take the place of a heavier piece" {
+  var wardrobe = wearing([
+    (:lettuce, :crown, 80), (:fire, :left_brow, 40), (:fire, :left_hip, 100),
+    (:fire, :right_hip, 100),
+  ])
+  expect wardrobe.spare() == 40
+  expect spread(edit wardrobe, 0, :right_brow, meadow, 0) is none
+  expect spread(edit wardrobe, 0, :left_brow, Surroundings { ..meadow, light: 90 }, 0)
+    == :overgrew(4, 1)
+}
+
 test "given time, one happy clipping spreads over her whole shell" {
   var wardrobe = wearing([(:lettuce, :crown, 30)]), rng = random.new(1)
 
@@ -99,4 +116,105 @@ test "she keeps her growing outfit trimmed, so that there's room for a clipping"
   }
 
   expect wardrobe.load() > 1800
+}
+
+test "a large piece that's growing buds in about 7 hours out of 100, and the diary hears of each" {
+  var rng = random.new(1), buds = 0
+  for _ in 0..2000 {
+    var wardrobe = wearing([(:lettuce, :left_knee, 80)])
+    news = pass_hour(edit wardrobe, meadow, 60, edit rng)
+    if wardrobe.pieces.size == 1 { continue }
+    expect news == [:budded(1)] and wardrobe.pieces[1].place == :hook(:left_hip)
+    buds += 1
+  }
+
+  // This allows three standard deviations either side of 140.
+  expect 106 <= buds <= 174
+}
+
+// The rest of this file is a plain model of an hour's growth. It has its own figures and works out
+// comfort and weight by itself, so don't make it share them with the code.
+
+fn model_growth(piece: Piece, pieces: [Piece], around: Surroundings) -> Int {
+  :hook(hook) = piece.place else return 0
+  var light = around.light + hook.extra_light, current = around.current + hook.extra_current
+  for other in pieces {
+    if other.place is :hook(beside) and hook.neighbors().has(beside) and other.size > piece.size {
+      if other.origin.species.kind == :seaweed { light -= 8 } else { current -= 8 }
+    }
+  }
+
+  species = piece.origin.species
+  miss =
+    (light.clamp(0, 100) - species.light).abs() + (current.clamp(0, 100) - species.current).abs()
+  if miss <= 25 { 3 } else if miss <= 45 { 1 } else if miss <= 60 { 0 } else { -1 }
+}
+
+// What a crab who has never molted has left to carry with.
+fn model_spare(pieces: [Piece]) -> Int {
+  2200 - pieces
+    .filter(piece => piece.place is :hook(_))
+    .sum(piece => piece.size * piece.origin.species.density)
+}
+
+fn model_ranking(pieces: [Piece], around: Surroundings) -> List<Piece> {
+  pieces
+    .filter(piece => piece.place is :hook(_))
+    .sorted_by(piece => (-taste.score(piece, around), piece.id))
+}
+
+test "growing and trimming agree with a plain model" (seed: u32) {
+  var rng = random.new(seed)
+  for _ in 0..10 {
+    var wardrobe = random_outfit(edit rng)
+    around = random_surroundings(edit rng)
+    for _ in 0..6 {
+      before = copy wardrobe.pieces
+      var model = copy before
+      for piece in model_ranking(before, around) {
+        size = min(piece.size + model_growth(piece, before, around), 100)
+        if size < 8 {
+          model[piece.id].place = :gone(:withered)
+        } else if (size - piece.size) * piece.origin.species.density <= model_spare(model) {
+          model[piece.id].size = size
+        }
+      }
+
+      _ = grow(edit wardrobe, around)
+      expect wardrobe.pieces == model
+
+      large = model_ranking(model, around).filter(piece => piece.size >= 42)
+      if model_spare(model) < 250 and large.last() is some(piece) { model[piece.id].size -= 12 }
+      trim(edit wardrobe, around)
+      expect wardrobe.pieces == model
+    }
+  }
+}
+
+fn model_spread(parent: Piece, hook: Hook, pieces: [Piece], around: Surroundings) -> News? {
+  if parent.size < 65 or model_growth(parent, pieces, around) <= 0 { return none }
+  spare = model_spare(pieces) - 15 * parent.origin.species.density
+  rival = pieces.first_where(piece => piece.place == :hook(hook)) else {
+    return if spare >= 0 { :budded(pieces.size) } else { none }
+  }
+
+  if rival.origin.founder == parent.origin.founder or rival.size > parent.size / 2 { return none }
+  if model_growth(rival, pieces, around) > 0 { return none }
+  if spare + rival.size * rival.origin.species.density < 0 { return none }
+  :overgrew(pieces.size, rival.id)
+}
+
+test "budding and smothering agree with a plain model" (seed: u32) {
+  var rng = random.new(seed)
+  for _ in 0..10 {
+    outfit = random_outfit(edit rng)
+    around = random_surroundings(edit rng)
+    for parent in outfit.worn() {
+      for hook in parent.hook()?.neighbors() else [] {
+        var wardrobe = copy outfit
+        expect spread(edit wardrobe, parent.id, hook, around, 0)
+          == model_spread(parent, hook, outfit.pieces, around)
+      }
+    }
+  }
 }

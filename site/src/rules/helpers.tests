@@ -1,7 +1,9 @@
+import random { Rng }
 import ./hooks { Hook }
 import ./piece { Growth, Piece }
 import ./routine
 import ./species { Species }
+import ./tank { Scenery, Surroundings }
 import ./wardrobe { Wardrobe }
 import ./world { World }
 
@@ -24,4 +26,31 @@ pub fn run_hours(edit world: World, hours: Int) {
 
 pub fn finish_molt(edit world: World) {
   while world.is_molting() { routine.step(edit world) }
+}
+
+// An outfit of a few families, which is often near her limit.
+pub fn random_outfit(edit rng: Rng) -> Wardrobe {
+  var wardrobe = Wardrobe()
+  for hook in Hook.all {
+    if rng.chance(0.2) { continue }
+    id = if rng.choice(wardrobe.worn()) is some(parent) and rng.chance(0.3) {
+      wardrobe.bud(parent.id, hook, 0) else continue
+    } else {
+      wardrobe.add_clipping(Species.all[rng.below(Species.all.size)], 600, 0)
+    }
+
+    _ = wardrobe.fasten(id, hook)
+    _ = wardrobe.resize(id, 8 + rng.below(93))
+  }
+
+  wardrobe
+}
+
+pub fn random_surroundings(edit rng: Rng) -> Surroundings {
+  Surroundings {
+    scenery: Scenery.all[rng.below(Scenery.all.size)],
+    light: rng.below(101),
+    current: rng.below(101),
+    danger: rng.below(101),
+  }
 }
