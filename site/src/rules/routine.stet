@@ -138,6 +138,20 @@ fn begin(edit world: World, activity: Activity, minutes: Int) {
 }
 
 fn choose_what_to_do(edit world: World) {
+  spec goal = middle_of(favorite_spot(old world))
+  spec is_due = old world.now >= old world.next_molt
+  spec is_idle = clock.is_daytime(old world.now) and old world.wardrobe.on_sand().is_empty()
+
+  // She walks straight to her favorite spot when she's due to molt, and by day unless there's a
+  // clipping to fetch. She molts once she's there, and never before it's due.
+  claim if is_due or is_idle {
+    (goal - world.position).abs() == max(0, (goal - old world.position).abs() - stride)
+  }
+
+  claim if not (old world).is_molting() {
+    world.is_molting() == (is_due and old world.position == goal)
+  }
+
   if world.now >= world.next_molt {
     if walk_to(edit world, middle_of(favorite_spot(world))) {
       begin(edit world, :molting, molting_time)
@@ -152,6 +166,14 @@ fn choose_what_to_do(edit world: World) {
 }
 
 pub fn favorite_spot(world: World) -> Spot {
+  spec worn = world.wardrobe.worn()
+  claim every spot: Spot {
+    habits.appeal(worn, world.tank, spot) <= habits.appeal(worn, world.tank, result)
+  }
+
+  claim result == world.spot()
+    or habits.appeal(worn, world.tank, result) > habits.appeal(worn, world.tank, world.spot())
+
   habits.favorite_spot(world.wardrobe.worn(), world.tank, world.spot())
 }
 

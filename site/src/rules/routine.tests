@@ -161,6 +161,29 @@ test "nothing grows or buds while she's molting" {
   expect world.wardrobe.pieces.map(piece => piece.size) == before
 }
 
+test "a molt that's days late is followed by three full days, and not by another at once" {
+  var world = World { seed: 1, now: 9 * 24 * 60 + 12 * 60 }
+  skip_to_molt(edit world)
+  finish_molt(edit world)
+  expect clock.date_text(world.next_molt) == "Day 13, 09:00"
+}
+
+test "she looks at clippings in the order that they were offered" {
+  var world = World(1)
+  _ = world.offer(:dulse, 1200)
+  _ = world.offer(:dulse, world.position)
+  while world.activity is not :inspecting(_) { step(edit world) }
+  expect world.activity == :inspecting(2) and world.wardrobe.pieces[2].place == :sand(1130)
+}
+
+test "a save that has her inspecting a piece which isn't there to pick up does no harm" {
+  for id in [0, 99] {
+    var world = World { ..World(1), activity: :inspecting(id) }
+    step(edit world)
+    expect world.wardrobe == World(1).wardrobe and world.activity == :resting
+  }
+}
+
 test "the diary keeps its latest sixty entries" {
   var world = World { seed: 1 }
   for id in 0..61 { world.note(:budded(id)) }

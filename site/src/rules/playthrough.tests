@@ -1,0 +1,103 @@
+// Whole games, in which each step's diary and album are checked against what became of the pieces.
+import random { Rng }
+import ./clock
+import ./helpers { ids }
+import ./look { Look }
+import ./news { News }
+import ./piece { Piece }
+import ./taste
+
+fn has_come_about(news: News, before: World, after: World) -> Bool {
+  was = before.wardrobe.pieces
+  now = after.wardrobe.pieces
+  match news {
+    :moved_in => false
+    :fastened(id, hook) => was[id].place is :sand(_) and now[id].place == :hook(hook)
+    :swapped(id, loser) =>
+      was[id].place is :sand(_) and now[id].is_worn() and now[loser].place == :gone(:replaced)
+    :not_worth_it(id) =>
+      now[id].place == :gone(:declined) and taste.score(now[id], after.around()) <= 0
+    :no_room(id) => now[id].place == :gone(:declined) and taste.score(now[id], after.around()) > 0
+    :budded(id) => id >= was.size
+    :overgrew(id, loser) => id >= was.size and now[loser].place == :gone(:overgrown)
+    :withered(id) => was[id].is_worn() and now[id].place == :gone(:withered)
+    :settled(scenery) => after.tank.scenery[after.spot()] == scenery
+    :molted => after.wardrobe.molts == before.wardrobe.molts + 1
+    :carried_over(id) => was[id].place is :old_shell(_) and now[id].is_worn()
+    :hardened(kept, left) => kept == now.count(piece => piece.is_worn())
+      and left == was.count(piece => piece.place is :old_shell(_))
+  }
+}
+
+fn is_about(news: News, piece: Piece) -> Bool {
+  match news {
+    :fastened(id, _)
+      | :not_worth_it(id)
+      | :no_room(id)
+      | :budded(id)
+      | :withered(id)
+      | :carried_over(id) => id == piece.id
+    :swapped(a, b) | :overgrew(a, b) => a == piece.id or b == piece.id
+    :molted => piece.place is :old_shell(_)
+    :hardened(_, _) => piece.place == :gone(:left_on_shell)
+    :moved_in | :settled(_) => false
+  }
+}
+
+fn check_diary(before: World, after: World) {
+  news = after.diary.filter(entry => entry.at == after.now).map(entry => entry.news)
+  expect news.filter(it => not has_come_about(it, before, after)) == []
+  moved = after.wardrobe.pieces.filter(
+    piece => before.wardrobe.pieces.get(piece.id)?.place != piece.place
+  )
+  expect moved.filter(piece => not news.any(it => is_about(it, piece))) == []
+}
+
+fn check_album(before: World, after: World) {
+  if after.is_molting() { expect after.album.awards == before.album.awards }
+  if not before.wardrobe.is_soft or after.wardrobe.is_soft { return }
+
+  page = after.album.molts.last() else panic("a molt has a page")
+  expect page.number == after.wardrobe.molts
+  expect page.after == Look {
+    pieces: after.wardrobe.worn(),
+    scenery: after.tank.scenery[after.spot()],
+    is_soft: true,
+  }
+
+  expect ids(page.carried_over()) == ids(after.wardrobe.worn())
+  expect ids(page.left_behind()) == ids(before.wardrobe.on_old_shell())
+}
+
+// Every few hours the player offers a clipping, and about once a day rearranges the whole tank.
+fn meddle(edit game: Playthrough, edit rng: Rng) {
+  if rng.below(40) == 0 {
+    _ = game.offer(Species.all[rng.below(Species.all.size)], rng.below(1201))
+  }
+
+  if rng.below(300) > 0 { return }
+  var scenery = copy game.world.tank.scenery
+  rng.shuffle(edit scenery)
+  game.arrange(Tank {
+    scenery,
+    lamp_position: rng.below(1201),
+    brightness: rng.below(101),
+    pump_side: if rng.chance(0.5) { :left } else { :right },
+    pump_power: rng.below(101),
+    has_pufferfish: rng.chance(0.3),
+  })
+}
+
+test "over forty days, the diary and the album tell just what happened" {
+  seed = each(1..=4)
+  var game = Playthrough(World(u32(seed))), rng = random.new(seed)
+  while clock.day(game.world.now) <= 41 {
+    meddle(edit game, edit rng)
+    before = copy game.world
+    game.step()
+    check_diary(before, game.world)
+    check_album(before, game.world)
+  }
+
+  expect game.world.wardrobe.molts == 13
+}
