@@ -13,6 +13,29 @@ test "a reload keeps the tank, the time, and a clipping that she hasn't reached 
   expect becomes_true(5s, () => caption(tab).starts_with("She fastened Pearl the red dulse"))
 }
 
+test "each move is saved at once" {
+  tab = open_game()
+  tab.type("Brightness", "35")
+  tab.reload()
+  expect tab.value("Brightness") == "35"
+  tab.click("Skip to molt")
+  tab.reload()
+  expect tab.is_visible("Molting now")
+}
+
+test "a reload loses neither the hour nor the latest news" {
+  tab = open_game()
+  tab.click("Offer Red dulse")
+  expect becomes_true(5s, () => caption(tab).starts_with("She fastened Pearl"))
+  tab.reload()
+  expect caption(tab).starts_with("She fastened Pearl")
+
+  // By noon she has settled, and nothing more happens for hours.
+  expect becomes_true(20s, () => tab.texts(css(".date")) == ["Day 1, 13:00"])
+  tab.reload()
+  expect tab.texts(css(".date")) == ["Day 1, 13:00"]
+}
+
 test "a reload in the middle of a molt picks up where she was" {
   tab = open_game()
   tab.click("Skip to molt")

@@ -1,5 +1,7 @@
 import test_tabs { BrowserTab, becomes_true, css, wait }
 import ./helpers { caption, open_game, open_saved }
+import ./rules/helpers as rules
+import ./rules/tank { Tank, middle_of }
 import ./rules/world { World }
 
 with test_tabs
@@ -38,6 +40,26 @@ test "the ranking shows each piece's figures, and changes with her surroundings"
 test "at night she ranks by the dark, in which cover counts for less" {
   tab = open_saved(World { ..World(1), now: 0 })
   expect figures(tab, 2) == ["13", "0", "8", "5"]
+}
+
+test "the dark can change the order of her ranking, but not how each piece is said to be doing" {
+  // In the meadow with the pufferfish about, the lettuce scores 38 by day and 20 at night, and the
+  // lemon sponge 37 and 33.
+  wardrobe = rules.wearing([(:lettuce, :crown, 30), (:lemon, :left_hip, 30)])
+  tank = Tank { has_pufferfish: true }
+  tab = open_saved(World {
+    seed: 1,
+    now: 22 * 60 + 30,
+    tank,
+    wardrobe,
+    position: middle_of(1),
+    busy_until: 2000,
+  })
+
+  expect tab.texts(css(".piece .name, .piece small")) == ["Mabel", "growing", "Otis", "fading"]
+  wait(2s)
+  expect tab.texts(css(".piece .name, .piece small")) == ["Otis", "fading", "Mabel", "growing"]
+  expect figures(tab, 1)[3] == "33" and figures(tab, 2)[3] == "20"
 }
 
 test "her load counts what she wears, and not what's on the sand" {

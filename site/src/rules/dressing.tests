@@ -63,3 +63,9 @@ test "after a molt she takes her favorites first, skipping those that a soft she
   expect carry_over(edit wardrobe, meadow, meadow) is none
   expect ids(wardrobe.on_old_shell()) == [0]
 }
+
+test "of two keepsakes that tie, she takes the older" {
+  var wardrobe = wearing([(:breadcrumb, :crown, 100), (:breadcrumb, :left_hip, 100)])
+  wardrobe.molt()
+  expect carry_over(edit wardrobe, meadow, meadow) == 0
+}

@@ -32,3 +32,8 @@ test "an appeal, worked out by hand" {
   // its comfort on her crown is 73.
   expect appeal(wearing([(:lettuce, :crown, 70)]).worn(), Tank {}, 1) == 80 + 47 + 24
 }
+
+test "with enough stings she doesn't mind the pufferfish at all" {
+  worn = wearing([(:fire, :crown, 100), (:fire, :left_hip, 100)]).worn()
+  expect appeal(worn, Tank { has_pufferfish: true }, 2) == appeal(worn, Tank {}, 2)
+}

@@ -53,6 +53,14 @@ test "she molts every third morning, and picks over her old shell without leavin
   expect clock.date_text(world.next_molt) == "Day 7, 09:00"
 }
 
+test "she steps out of her shell toward the middle of the tank" {
+  for (spot, position) in [(0, 260), (4, 940)] {
+    var world = World { seed: 1, position: middle_of(spot), activity: :molting }
+    step(edit world)
+    expect world.position == position and world.spot() == spot
+  }
+}
+
 test "a clipping that's offered during a molt waits until it's over" {
   var world = World(1)
   skip_to_molt(edit world)
