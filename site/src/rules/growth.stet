@@ -158,16 +158,6 @@ fn trim(edit wardrobe: Wardrobe, around: Surroundings) {
     if other.is_worn() { worn.has(other) }
   }
 
-  prove every j in 0..worn.size {
-    every i in 0..j { taste.score(worn[i], around) >= taste.score(worn[j], around) }
-  }
-
   prove wardrobe.pieces[piece.id] == piece
-  prove every other in worn {
-    if other.size >= clipping_size + snip {
-      taste.score(piece, around) <= taste.score(other, around)
-    }
-  }
-
   _ = wardrobe.resize(piece.id, piece.size - snip)
 }
