@@ -101,3 +101,12 @@ test "over forty days, the diary and the album tell just what happened" {
 
   expect game.world.wardrobe.molts == 13
 }
+
+test "skipping to a molt gives the same world as waiting for it" (seed: u32, species: Species) {
+  var game = Playthrough(World(seed))
+  _ = game.offer(species, 100)
+  var waited = copy game.world
+  while not waited.is_molting() { routine.step(edit waited) }
+  game.skip_to_molt()
+  expect game.world == waited
+}

@@ -40,6 +40,10 @@ pub fn step(edit world: World) {
     else => false
   }
 
+  claim if world.is_molting() and not (old world).is_molting() {
+    world.now >= old world.next_molt and world.position == middle_of(favorite_spot(world))
+  }
+
   // At night and through a molt, no piece is born, and none changes size.
   claim if old world.is_molting() or not clock.is_daytime(world.now) {
     world.wardrobe.pieces.size == old world.wardrobe.pieces.size
