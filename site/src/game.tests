@@ -1,3 +1,4 @@
+import json
 import test_tabs { becomes_true, css, wait }
 import ./helpers { caption, open_game }
 
@@ -60,6 +61,33 @@ test "of two tabs, the one that isn't being played pauses and follows the other"
   wait(5s)
   expect second.is_visible("Paused") and not first.is_visible("Paused")
   expect second.texts(css(".piece .name")).sorted() == ["Hugo", "Mabel", "Otis", "Pearl"]
+}
+
+// What another tab has saved, after playing until the seventh morning.
+fn later_save() -> Text { json.encode(World { ..World(4), now: 6 * 1440 + 6 * 60 }) }
+
+test "a tab that slept through another's saves wakes to the newest one" {
+  tab = open_game()
+  wait(3s)
+  tab.hide()
+  tab.store(:local, "crab", later_save(), is_heard: false)
+  tab.show()
+  wait(200ms)
+  expect tab.texts(css(".date")) == ["Day 7, 06:00"] and tab.is_visible("Paused")
+  wait(5s)
+  expect tab.stored(:local, "crab") == later_save()
+}
+
+test "a tab that can't read another's save stops, says so once, and leaves that save alone" {
+  newer_save = later_save().replace("lettuce", "a species from a newer version")
+  tab = open_game()
+  wait(3s)
+  tab.store(:local, "crab", newer_save)
+  tab.store(:local, "crab", newer_save + " ")
+  wait(5s)
+  expect tab.stored(:local, "crab") == newer_save + " "
+  expect tab.is_visible("Paused") and tab.count(css(".toast")) == 1
+  expect tab.has_text(css(".toast"), "Reload this page")
 }
 
 test "a save that puts two pieces on one hook is refused, and the player is told" {
