@@ -1,5 +1,5 @@
 import json
-import test_tabs { becomes_true, css, wait }
+import test_tabs { BrowserTab, becomes_true, css, wait }
 import ./helpers { caption, open_game }
 
 with test_tabs
@@ -88,6 +88,45 @@ test "a tab that can't read another's save stops, says so once, and leaves that 
   expect tab.stored(:local, "crab") == newer_save + " "
   expect tab.is_visible("Paused") and tab.count(css(".toast")) == 1
   expect tab.has_text(css(".toast"), "Reload this page")
+}
+
+type Move = let_time_pass | offer | slide | pause | hurry | skip | start_over
+
+fn make(move: Move, tab: BrowserTab) {
+  match move {
+    :let_time_pass => wait(3s)
+    :offer => tab.click("Offer Red dulse")
+    :slide => tab.type("Brightness", "35")
+    :pause => tab.click("Pause")
+    :hurry => tab.click("Fast")
+    :skip => tab.click("Skip to molt")
+    :start_over => for label in ["How it works", "Start over", "Yes, start over"] {
+      tab.click(label)
+    }
+  }
+}
+
+test "no move replaces a save that this tab hasn't shown" {
+  set_time_limit(2m)
+  tab = open_game()
+  for text in [later_save(), "something that a newer version wrote"] {
+    for move in Move.all {
+      tab.store(:local, "crab", json.encode(World(1)), is_heard: false)
+      tab.reload()
+      tab.store(:local, "crab", text, is_heard: false)
+      make(move, tab)
+      expect (move, tab.stored(:local, "crab")) == (move, some(text))
+    }
+  }
+}
+
+test "a tab goes on, and saves again, if the browser's storage is cleared" {
+  tab = open_game()
+  wait(3s)
+  tab.store(:local, "crab", none)
+  wait(3s)
+  tab.reload()
+  expect tab.texts(css(".date")) == ["Day 1, 10:00"]
 }
 
 test "a save that puts two pieces on one hook is refused, and the player is told" {
