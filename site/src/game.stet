@@ -20,6 +20,10 @@ pub type Overlay = album | help
 
 live saved = storage.slot("crab", World(0), on.outside_change: follow_other_tab())
 
+// A save that can't be read when the page opens gives way to a new tank. One that turns up later is
+// another tab's, perhaps from a newer version of the page, and is left alone.
+var is_replacing_save = @saved.is_unreadable
+
 var playthrough = resume()
 pub live world = @playthrough.world
 pub var speed = Speed.normal
@@ -43,7 +47,19 @@ fn new_world() -> World { World(u32(Random.below(1_000_000_000))) }
 
 fn resume() -> Playthrough { Playthrough(@saved.found else new_world()) }
 
-fn save() { @saved.set(@world) }
+// If another tab has saved since this one last heard, reading again follows that tab first.
+fn save() {
+  @saved.read_again()
+  if @is_replacing_save or not @saved.is_unreadable { @saved.set(@world) }
+}
+
+// A tab that's frozen, or in the back/forward cache, hears nothing of the others.
+task catch_up_on_waking {
+  loop {
+    await Window.wait_for(["visibilitychange"])
+    @saved.read_again()
+  }
+}
 
 // Two running tabs would overwrite each other's saves, so the one that hears of the other stops.
 fn follow_other_tab() {
@@ -54,14 +70,19 @@ fn follow_other_tab() {
 }
 
 task report_unreadable_save {
-  if @saved.is_unreadable {
-    toasts.show(
-      "Your saved tank couldn’t be read, so this is a new one.",
-      kind: :error,
-      duration: 0s,
-    )
+  restart on @saved.is_unreadable
+
+  if not @saved.is_unreadable {
+    @is_replacing_save = false
+  } else if @is_replacing_save {
+    show_error("Your saved tank couldn’t be read, so this is a new one.")
+  } else {
+    @speed = :paused
+    show_error("Another tab has saved a tank that this one can’t read. Reload this page to go on.")
   }
 }
+
+fn show_error(text: Str) { toasts.show(text, kind: :error, duration: 0s) }
 
 // Announces the rosettes that are won while some time passes.
 fn celebrating(pass: fn()) {

@@ -137,6 +137,12 @@ test "a save that puts two pieces on one hook is refused, and the player is told
   tab.reload()
   expect tab.has_text(css(".toast"), "Your saved tank couldn’t be read")
   expect tab.texts(css(".piece .name")) == ["Otis", "Mabel"]
+
+  // The new tank is saved in its place, and the old text is kept beside it.
+  wait(3s)
+  expect tab.stored(:local, "crab.unread") == text.replace("right_brow", "left_shoulder")
+  tab.reload()
+  expect tab.count(css(".toast")) == 0 and tab.texts(css(".date")) == ["Day 1, 09:00"]
 }
 
 test "the game goes on when the browser has no room to save" {
@@ -144,4 +150,15 @@ test "the game goes on when the browser has no room to save" {
   tab.set_storage_full(true)
   tab.click("Offer Red dulse")
   expect becomes_true(5s, () => caption(tab).starts_with("She fastened Pearl"))
+}
+
+test "waking doesn't take the game back to the last save that there was room for" {
+  tab = open_game()
+  wait(3s)
+  tab.set_storage_full(true)
+  wait(5s)
+  tab.hide()
+  tab.show()
+  wait(200ms)
+  expect tab.texts(css(".date")) == ["Day 1, 11:00"] and not tab.is_visible("Paused")
 }
