@@ -1,6 +1,6 @@
 import json
 import test_tabs { BrowserTab, becomes_true, css, wait }
-import ./helpers { caption, open_game }
+import ./helpers { caption, open_game, open_saved }
 
 with test_tabs
 
@@ -143,6 +143,16 @@ test "a save that puts two pieces on one hook is refused, and the player is told
   expect tab.stored(:local, "crab.unread") == text.replace("right_brow", "left_shoulder")
   tab.reload()
   expect tab.count(css(".toast")) == 0 and tab.texts(css(".date")) == ["Day 1, 09:00"]
+}
+
+test "a save with a birthday after its clock, or a shell that doesn't fit her day, is refused" {
+  var stuck_soft = World(1)
+  stuck_soft.wardrobe.molt()
+  for edited in [World { ..World(1), now: 0 }, stuck_soft] {
+    tab = open_saved(edited)
+    expect tab.has_text(css("body"), "Your saved tank couldn’t be read")
+    tab.close()
+  }
 }
 
 test "the game goes on when the browser has no room to save" {
