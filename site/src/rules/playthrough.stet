@@ -7,10 +7,8 @@ import ./tank { Position, Tank }
 import ./world { World }
 
 pub type Playthrough { pub readonly world: World }
+  claim @world.is_consistent()
   claim every method { @world.follows(old @world) }
-  claim every method {
-    if (old @world).is_consistent() { @world.is_consistent() }
-  }
   // Only her own routine moves the clock, or changes a piece or what she can carry.
   claim every method except [step, skip_to_molt] {
     @world.now == old @world.now
@@ -19,6 +17,7 @@ pub type Playthrough { pub readonly world: World }
   }
 
 pub fn Playthrough.new(take world: World) -> Playthrough {
+  proved require world.is_consistent()
   claim identical(result.world, world)
 
   Playthrough { world }
