@@ -5,7 +5,7 @@ import ./rules/clock
 import ./rules/playthrough { Playthrough }
 import ./rules/species { Species }
 import ./rules/tank { Position, Tank }
-import ./rules/world { World }
+import ./rules/world { World, read_save }
 
 // At normal speed, a day in the tank takes just under a minute.
 const steps_per_second = 5.0
@@ -18,7 +18,8 @@ pub table Speed | label: Str | factor: F64 {
 
 pub type Overlay = album | help
 
-live saved = storage.slot("crab", World(0), on.outside_change: follow_other_tab())
+live saved =
+  storage.slot("crab", World(0), from_text: read_save, on.outside_change: follow_other_tab())
 
 // A save that can't be read when the page opens gives way to a new tank. One that turns up later is
 // another tab's, perhaps from a newer version of the page, and is left alone.

@@ -38,7 +38,7 @@ test "the ranking shows each piece's figures, and changes with her surroundings"
 }
 
 test "at night she ranks by the dark, in which cover counts for less" {
-  tab = open_saved(World { ..World(1), now: 0 })
+  tab = open_saved(World { ..World(1), now: 24 * 60 })
   expect figures(tab, 2) == ["13", "0", "8", "5"]
 }
 

@@ -17,7 +17,7 @@ pub type Playthrough { pub readonly world: World }
   }
 
 pub fn Playthrough.new(take world: World) -> Playthrough {
-  proved require world.is_consistent()
+  require world.is_consistent()
   claim identical(result.world, world)
 
   Playthrough { world }

@@ -5,6 +5,7 @@ import ./news { News }
 import ./piece { Place }
 import ./species { Percent, Species }
 import ./tank { Side, Tank }
+import ./world { read_save }
 
 fn all_news(world: World) -> List<News> { world.diary.map(entry => entry.news) }
 
@@ -236,5 +237,5 @@ test "however the game is played, it keeps its rules and can be saved" (
     expect world.wardrobe.is_soft == (world.activity == :picking_over)
   }
 
-  expect json.try_decode<World>(json.encode(world)) == world
+  expect read_save(json.encode(world)) == world
 }

@@ -52,10 +52,19 @@ pub spec fn World.follows(self, earlier: World) -> Bool {
 
 // No piece has a negative age, and she's soft and has an old shell only while she picks it over. A
 // new world is like this, and every step and offer keeps it so.
-pub spec fn World.is_consistent(self) -> Bool {
-  @wardrobe.is_soft == (@activity == :picking_over) and every piece in @wardrobe.pieces {
-    piece.origin.born <= @now and if piece.place is :old_shell(_) { @wardrobe.is_soft }
-  }
+pub fn World.is_consistent(self) -> Bool {
+  @wardrobe.is_soft == (@activity == :picking_over)
+    and @wardrobe.pieces.all(
+      piece => piece.origin.born <= @now and (@wardrobe.is_soft or piece.place is not :old_shell(_))
+    )
+}
+
+// Gives none for text that isn't a world, or is one that no game could have come to.
+pub fn read_save(text: Str) -> World? {
+  claim if result is some(world) { world.is_consistent() }
+
+  world = try json.try_decode<World>(text)
+  if world.is_consistent() { world } else { none }
 }
 
 // She arrives with two passengers from her home reef.
