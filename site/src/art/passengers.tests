@@ -9,13 +9,16 @@ data Stage {
 
 fn new_stage() -> Stage { Stage { world: World(1), wearer: Puppet(World(1)) } }
 
+// There are twenty frames to a second.
+fn Stage.show_frame(edit self) {
+  @wearer.follow(@world, @passengers.handled(), 0.05)
+  @shell.follow(@world, @wearer, 0.05)
+  @passengers.follow(@world, @wearer, @shell, 0.05)
+}
+
 // Lets the picture catch up, while the world stands still.
 fn Stage.settle(edit self) {
-  for _ in 0..120 {
-    @wearer.follow(@world, @passengers.handled(), 0.05)
-    @shell.follow(@world, @wearer, 0.05)
-    @passengers.follow(@world, @wearer, @shell, 0.05)
-  }
+  for _ in 0..120 { @show_frame() }
 }
 
 fn Stage.root_of(self, id: PieceId) -> Point? { @passengers.figures.get(id)?.root }
@@ -46,4 +49,17 @@ test "after a molt her pieces go with the old shell, and what she leaves fades w
   stage.world.wardrobe.harden()
   stage.settle()
   expect stage.passengers.figures.keys() == [1] and stage.shell.opacity == 0.0
+}
+
+test "what she left on one shell doesn't come back when the next molt follows at once" {
+  var stage = new_stage()
+  stage.world.wardrobe.molt()
+  stage.settle()
+  _ = stage.world.wardrobe.fasten(1, :crown)
+  stage.world.wardrobe.harden()
+  stage.show_frame()
+
+  stage.world.wardrobe.molt()
+  stage.settle()
+  expect stage.passengers.figures.keys() == [1]
 }
