@@ -1,4 +1,6 @@
+import ../rules/helpers { wearing }
 import ../rules/routine
+import ../rules/species { Species }
 
 data Stage {
   world: World,
@@ -62,4 +64,43 @@ test "what she left on one shell doesn't come back when the next molt follows at
   stage.world.wardrobe.molt()
   stage.settle()
   expect stage.passengers.figures.keys() == [1]
+}
+
+// `unseen` is time that passes with no frames, as in a hidden tab that follows another.
+type Scene = offer(Species) | watch(steps: u8) | unseen(steps: u8) | skip | watch_molt
+type Scenes = List<Scene> where it.size <= 8
+
+// Shows one step at normal speed. `gone_for` counts the frames since each piece went.
+fn Stage.watch_step(edit self, edit gone_for: Map<PieceId, Int>) {
+  routine.step(edit @world)
+  for _ in 0..4 {
+    @show_frame()
+    for piece in @world.wardrobe.pieces {
+      opacity = @passengers.figures.get(piece.id)?.opacity else 0.0
+      if piece.is_alive() {
+        expect opacity == 1.0
+      } else {
+        gone_for.get_or_insert(piece.id, 0) += 1
+        expect opacity <= max(0.0, 1.001 - F64(gone_for[piece.id]) / 80.0)
+      }
+    }
+  }
+}
+
+test "every living piece is shown, and any other fades out within four seconds" (scenes: Scenes) {
+  set_time_limit(2m)
+  var stage = new_stage(), gone_for = Map<PieceId, Int>()
+
+  // This is more than her soft shell can bear.
+  stage.world.wardrobe =
+    wearing([(:fire, :left_hip, 100), (:tube, :right_hip, 100), (:dulse, :crown, 100)])
+  for scene in [Scene.skip, :watch_molt] + scenes + [Scene.watch_molt] {
+    match scene {
+      :offer(species) => _ = stage.world.offer(species, stage.world.within_reach())
+      :watch(steps) => for _ in 0..steps { stage.watch_step(edit gone_for) }
+      :unseen(steps) => for _ in 0..steps { routine.step(edit stage.world) }
+      :skip => routine.skip_to_molt(edit stage.world)
+      :watch_molt => while stage.world.is_molting() { stage.watch_step(edit gone_for) }
+    }
+  }
 }
