@@ -4,7 +4,7 @@ import ./ambience { easing }
 import ./point { Point, mix }
 import ./puppet { Puppet, scale_after, standing_at }
 
-const seconds_to_fade = 4.0
+pub const seconds_to_fade = 4.0
 
 pub data Husk { x: F64 = 0.0, scale: F64 = 1.0, opacity: F64 = 0.0, molt: Int = 0 }
 

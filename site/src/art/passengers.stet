@@ -82,7 +82,8 @@ pub fn Passengers.follow(edit self, world: World, wearer: Puppet, shell: Husk, s
       mix(figure.sprig.pallor, if is_fading { 1.0 } else { 0.0 }, easing(0.4, seconds))
 
     if piece.place == :gone(:left_on_shell) and figure.anchor is :husk(_) {
-      figure.opacity = shell.opacity
+      // It fades as its shell does, but by itself, since `shell` may already be her next one.
+      figure.opacity -= seconds / husk.seconds_to_fade
     } else {
       anchor = anchor_of(piece, world)
       figure.move(anchor, locate(anchor, wearer, shell), seconds)
