@@ -1,4 +1,4 @@
-import test_tabs { BrowserTab, becomes_true, css, wait }
+import test_tabs { BrowserTab, becomes_true, css, role, wait }
 import ./helpers { caption, open_game, point_in_tank, tank_color }
 
 with test_tabs
@@ -59,4 +59,13 @@ test "the pufferfish swims in when he's let in" {
   expect not becomes_true(3s, () => tank_color(tab, 900.0, 190.0).r > 150)
   tab.click("Pufferfish")
   expect becomes_true(5s, () => tank_color(tab, 900.0, 190.0).r > 150)
+}
+
+test "the keyboard's focus shows what the pufferfish is for" {
+  tab = open_game()
+  tab.focus("Offer Tube sponge")
+  tab.press("tab")
+  wait(1s)
+  expect tab.is_focused("Pufferfish")
+  expect tab.texts(role(:tooltip)).any(tip => tip.contains("values a sting"))
 }
