@@ -1,4 +1,4 @@
-import test_tabs { BrowserTab, TestColor, css, wait }
+import test_tabs { BrowserTab, TestColor, css, role, wait }
 import ./helpers { caption, is_shell, open_game, open_saved, tank_color }
 import ./rules/helpers as rules
 import ./rules/world { World }
@@ -51,6 +51,23 @@ test "the page and the album fit a phone" {
     tab.click(chapter)
     expect not tab.overflows_horizontally(css("dialog"))
   }
+}
+
+test "tabbing through the page shows every tooltip" {
+  set_time_limit(2m)
+  tab = open_game()
+  tab.click("Pause")
+  var shown = Set<Text>()
+  for _ in 0..=tab.count(css("button, input, select, [tabindex]")) + 1 {
+    tab.press("tab")
+    wait(400ms)
+    for tip in tab.texts(role(:tooltip)) { shown.add(tip) }
+  }
+
+  // The rail's tip only says how to drag it, and the keyboard has the lamp's slider.
+  var unread = "[data-tip]:not(.lamp-rail)"
+  for tip in shown { unread.add(":not([data-tip='{tip}'])") }
+  expect tab.count(css(unread)) == 0
 }
 
 test "nothing that a person clicks or types breaks the page" {
