@@ -2,20 +2,22 @@
 import ./game
 import ./rules/tank { Side, Tank }
 
+// The label has this for the pointer, and the switch has it for the keyboard's focus.
+const pufferfish_tip =
+  "He’s all bluster, but while he’s about she values a sting four times as much."
+
 pub view Controls() {
   live now = game.world.tank
 
   <section class="panel controls" aria-labelledby="controls-title">
     <header>
       <h2 id="controls-title">"The tank"</h2>
-      <label
-        class="visitor"
-        data-tip="He’s all bluster, but while he’s about she values a sting four times as much."
-      >
+      <label class="visitor" data-tip={pufferfish_tip}>
         "Pufferfish"
         <input
           type="checkbox"
           role="switch"
+          data-tip={pufferfish_tip}
           checked={@now.has_pufferfish}
           on.change={game.arrange(Tank { ..@now, has_pufferfish: checked })}
         />
