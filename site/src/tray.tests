@@ -75,3 +75,12 @@ test "a seventh clipping is refused while six are waiting" {
   tab.click("Offer Red dulse")
   expect tab.has_text(css(".toast"), "The sand is full.")
 }
+
+test "the keyboard can drop a clipping across the tank, and she walks to it" {
+  tab = open_game()
+  tab.type("Drop it", "In the violet grotto")
+  tab.press_in("Offer Sugar kelp", "enter")
+  expect becomes_true(6s, () => caption(tab).contains("fastened Pearl the sugar kelp"))
+  expect tab.attribute(css(".photo"), "aria-label")?.starts_with("The crab in the violet grotto")
+    == true
+}
