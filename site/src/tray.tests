@@ -1,5 +1,7 @@
 import test_tabs { BrowserTab, becomes_true, css, wait }
-import ./helpers { caption, is_shell, open_game, point_in_tank, tank_color }
+import ./helpers { caption, is_shell, open_game, open_saved, point_in_tank, tank_color }
+import ./rules/tank { Tank, spot_at }
+import ./rules/world { World, read_save }
 
 with test_tabs
 
@@ -83,4 +85,25 @@ test "the keyboard can drop a clipping across the tank, and she walks to it" {
   expect becomes_true(6s, () => caption(tab).contains("fastened Pearl the sugar kelp"))
   expect tab.attribute(css(".photo"), "aria-label")?.starts_with("The crab in the violet grotto")
     == true
+}
+
+fn spot_of_last_clipping(tab: BrowserTab) -> Int? {
+  world = try read_save(try tab.stored(:local, "crab"))
+  :sand(position) = (try world.wardrobe.pieces.last()).place else return none
+  spot_at(position)
+}
+
+test "the keyboard reaches every spot that a drag does, however the scenery is arranged" {
+  arranged = Tank { scenery: [:reef, :grotto, :meadow, :kelp, :sand] }
+  tab = open_saved(World { ..World(1), tank: arranged })
+  tab.click("Pause")
+  for spot, scenery in arranged.scenery {
+    tab.type("Drop it", "In the {scenery.label.lower_ascii()}")
+    tab.press_in("Offer Red dulse", "enter")
+    expect spot_of_last_clipping(tab) == spot
+  }
+
+  tab.type("Drop it", "Beside her")
+  tab.press_in("Offer Red dulse", "enter")
+  expect spot_of_last_clipping(tab) == 2
 }
