@@ -9,6 +9,14 @@ header {
 h2 { font: 700 1.25rem var(--font-heading) }
 header p { font-size: 0.82rem }
 
+select {
+  width: auto;
+  height: 26px;
+  min-height: 0;
+  padding-block: 0;
+  font-size: 0.82rem;
+}
+
 .tray {
   display: grid;
   grid-template-columns: repeat(8, minmax(0, 1fr));

@@ -4,7 +4,7 @@ import extra/sortable/dragging
 import ./game
 import ./needs { Needs }
 import ./rules/species { Species }
-import ./rules/tank { Position }
+import ./rules/tank { Position, Scenery }
 import ./swatch { Swatch }
 
 table description(species: Species) -> Str {
@@ -29,6 +29,9 @@ fn position_under(pointer: dragging.Point) -> Position? {
 pub view Tray() {
   var held: Species? = none
   var has_dragged = false
+
+  // Where a clipping falls if it isn't dragged. None is beside her.
+  var aim: Scenery? = none
   live drag = dragging.drag<Species>(on.lift: lift(value), on.drop: drop(), on.cancel: @held = none)
 
   fn press(species: Species, event: PointerEvent) {
@@ -43,7 +46,9 @@ pub view Tray() {
 
   // A drag can end in a click on its button, which mustn't count. A key's click has a count of 0.
   fn click(species: Species, event: PointerEvent) {
-    if event.click_count == 0 or not @has_dragged { game.offer(species) }
+    if event.click_count > 0 and @has_dragged { return }
+    spot = game.world.tank.scenery.find_where(scenery => scenery == @aim)
+    game.offer(species, position: spot.map(it => tank.middle_of(it)))
   }
 
   fn drop() {
@@ -62,8 +67,14 @@ pub view Tray() {
   <section aria-labelledby="tray-title">
     <header>
       <h2 id="tray-title">"Offer a clipping"</h2>
+      <select aria-label="Drop it" value={edit @aim}>
+        <option value="">"Beside her"</option>
+        for scenery in game.world.tank.scenery {
+          <option value={scenery.name}>"In the {scenery.label.lower_ascii()}"</option>
+        }
+      </select>
       <p class="muted">
-        "Click one, or drag it into the tank. Each shows the light and current that it likes."
+        "Click one, or drag it in. Each shows the light and current that it likes."
       </p>
     </header>
     <div class="tray" on.touchmove={if @drag.is_lifted { event.prevent_default() }}>
