@@ -21,3 +21,11 @@ test "starting over needs a yes, and then gives a new tank that runs and is save
   tab.reload()
   expect tab.value("Brightness") == "90"
 }
+
+test "a new crab doesn't inherit the piece that was picked out on the last one" {
+  tab = open_game()
+  tab.click("Mabel")
+  expect tab.count(css(".story")) == 1
+  for label in ["How it works", "Start over", "Yes, start over"] { tab.click(label) }
+  expect tab.count(css(".story")) == 0
+}
