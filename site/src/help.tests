@@ -1,5 +1,7 @@
-import test_tabs { css, wait }
-import ./helpers { open_game }
+import json
+import test_tabs { BrowserTab, css, wait }
+import ./helpers { open_game, open_saved }
+import ./rules/world { World }
 
 with test_tabs
 
@@ -28,4 +30,22 @@ test "a new crab doesn't inherit the piece that was picked out on the last one" 
   expect tab.count(css(".story")) == 1
   for label in ["How it works", "Start over", "Yes, start over"] { tab.click(label) }
   expect tab.count(css(".story")) == 0
+}
+
+fn open_families(tab: BrowserTab) {
+  for label in ["Pause", "Album", "Families"] { tab.click(label) }
+}
+
+test "when another crab takes her place, the page is as it would be after a reload" {
+  tab = open_saved(World(1))
+  tab.click("Otis")
+  tab.type("Drop it", "In the red reef")
+  open_families(tab)
+  tab.click(css(".member .name", text: "Otis"))
+  tab.store(:local, "crab", json.encode(World(2)))
+  shown = (tab.texts(css("main, dialog")), tab.value(css("select")))
+
+  tab.reload()
+  open_families(tab)
+  expect shown == (tab.texts(css("main, dialog")), tab.value(css("select")))
 }
