@@ -26,7 +26,8 @@ view Page() {
       <TimeBar/>
       <div class="row"><AlbumButton/><HelpButton/></div>
     </header>
-    <main>
+    // A new crab gets new views, so that nothing of the last one's lingers.
+    <main key={game.world.seed}>
       <div class="stage">
         <Aquarium/>
         <Spots/>

@@ -45,16 +45,13 @@ pub view Aquarium() {
 }
 
 fn animate(canvas: HTMLCanvasElement) {
-  var scene = Scene(game.world), seed = game.world.seed
+  var scene = Scene(game.world)
   var last_frame = await Window.next_frame()
   loop {
     now = await Window.next_frame()
     seconds = min(now - last_frame, longest_frame_ms) / 1000.0
     last_frame = now
     game.pass_time(seconds)
-
-    // A new crab gets a new scene, so that nothing of the last one's lingers.
-    if game.world.seed != seed { (scene, seed) = (Scene(game.world), game.world.seed) }
     if not Window.matches_media("(prefers-reduced-motion: reduce)") {
       scene.ripple(game.world, seconds)
     }

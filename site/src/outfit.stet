@@ -23,8 +23,6 @@ data Ranking {
 
 Ranking is fields.Fields
 
-var chosen_id: PieceId? = none
-
 live around = game.world.around()
 live daylight = game.world.daylight()
 live look = game.world.look()
@@ -34,7 +32,6 @@ live candidates =
   game.world.wardrobe.pieces.filter(piece => piece.place is :hook(_) | :old_shell(_))
 
 live rankings = taste.ranked(@candidates, @around).map(piece => ranking_of(piece))
-live chosen = @candidates.first_where(piece => piece.id == @chosen_id)
 
 fn ranking_of(piece: Piece) -> Ranking {
   appraisal = taste.appraise(piece.origin.species, piece.size, @around)
@@ -51,6 +48,9 @@ fn ranking_of(piece: Piece) -> Ranking {
 }
 
 pub view Outfit() {
+  var chosen_id: PieceId? = none
+  live chosen = @candidates.first_where(piece => piece.id == @chosen_id)
+
   <section class="panel outfit" aria-labelledby="outfit-title">
     <header>
       <h2 id="outfit-title">"Her outfit"</h2>
@@ -58,7 +58,7 @@ pub view Outfit() {
     </header>
     <Photo look={@look} featured={if @chosen is some(piece) { [piece.id] } else { [] }}/>
     <Load/>
-    <Rankings/>
+    <Rankings chosen_id={edit @chosen_id}/>
     if @chosen is some(piece) {
       <Story piece={piece}/>
     } else if not @rankings.is_empty() {
@@ -82,7 +82,7 @@ view Load() {
   </div>
 }
 
-view Rankings() {
+view Rankings(edit chosen_id: PieceId?) {
   live columns = [
     ("name", "Piece"), ("cover", "Cover"), ("protection", "Protection"), ("burden", "Burden"),
     ("score", "Score"),

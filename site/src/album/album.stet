@@ -35,7 +35,7 @@ pub view AlbumButton() {
       <tabs.Panel id="chapters">
         match @chapter {
           :molts => <Molts/>
-          :families => <Families/>
+          :families => <Families key={game.world.seed}/>
           :rosettes => <Awards/>
           :diary => <Diary/>
         }
