@@ -26,3 +26,19 @@ test "she isn't said to have settled somewhere that she has left" {
   routine.step(edit world)
   expect of(world) == "She’s heading for the green meadow."
 }
+
+test "she isn't said to be in scenery that was moved away while the tank was paused" {
+  for hours in [1, 5] {
+    var world = World(1)
+    run_hours(edit world, hours)
+    world.tank.scenery.swap(1, 2)
+    expect of(world) == "She’s heading for the green meadow."
+  }
+}
+
+test "she isn't said to have her eye on a clipping while she walks off to molt" {
+  var world = World { ..World(1), now: 12 * 60, next_molt: 0 }
+  _ = world.offer(:kelp, 1100)
+  routine.step(edit world)
+  expect of(world) == "She’s heading for the green meadow."
+}
