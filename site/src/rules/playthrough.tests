@@ -1,10 +1,12 @@
-// Whole games, in which each step's diary and album are checked against what became of the pieces.
+// Whole games, in which each step's diary, album and caption are checked against what happened.
 import random { Rng }
 import ./clock
+import ./headline
 import ./helpers { ids }
 import ./look { Look }
 import ./news { News }
 import ./piece { Piece }
+import ./tank { middle_of }
 import ./taste
 
 fn has_come_about(news: News, before: World, after: World) -> Bool {
@@ -69,6 +71,34 @@ fn check_album(before: World, after: World) {
   expect ids(page.left_behind()) == ids(before.wardrobe.on_old_shell())
 }
 
+// The caption names the scenery that she's in, or what she has just walked toward.
+fn check_caption(was_at: Position, world: World) {
+  caption = headline.of(world)
+  here = world.tank.scenery[world.spot()].label.lower_ascii()
+  if caption.contains("settled in") or caption.contains("spending the day") {
+    expect caption.contains(here)
+  }
+
+  if caption.contains("on the prowl") { expect not clock.is_daytime(world.now) }
+  if goal_named_in(caption, world) is some(goal) {
+    expect (goal - world.position).abs() <= (goal - was_at).abs()
+  }
+}
+
+fn goal_named_in(caption: Str, world: World) -> Position? {
+  for spot, scenery in world.tank.scenery {
+    if caption == "She’s heading for the {scenery.label.lower_ascii()}." { return middle_of(spot) }
+  }
+
+  for piece in world.wardrobe.pieces {
+    if piece.place is :sand(position) and caption == "She has her eye on {piece.title()}." {
+      return position
+    }
+  }
+
+  none
+}
+
 // Every few hours the player offers a clipping, and about once a day rearranges the whole tank.
 fn meddle(edit game: Playthrough, edit rng: Rng) {
   if rng.below(40) == 0 {
@@ -88,13 +118,15 @@ fn meddle(edit game: Playthrough, edit rng: Rng) {
   })
 }
 
-test "over forty days, the diary and the album tell just what happened" {
+test "over forty days, the diary, the album and the caption tell just what happened" {
   seed = each(1..=4)
   var game = Playthrough(World(u32(seed))), rng = random.new(seed)
   while clock.day(game.world.now) <= 41 {
     meddle(edit game, edit rng)
+    check_caption(game.world.position, game.world)
     before = copy game.world
     game.step()
+    check_caption(before.position, game.world)
     check_diary(before, game.world)
     check_album(before, game.world)
   }
