@@ -11,18 +11,27 @@ pub fn of(world: World) -> Text {
     return entry.news.sentence(world.wardrobe.pieces)
   }
 
-  if world.wardrobe.on_sand().first() is some(clipping) {
-    return "She has her eye on {clipping.title()}."
+  // Once a molt is due, she fetches nothing and makes for her favorite spot, even at night.
+  if world.now < world.next_molt or world.activity is :inspecting(_) {
+    if world.wardrobe.on_sand().first() is some(clipping) {
+      return "She has her eye on {clipping.title()}."
+    }
+
+    if not clock.is_daytime(world.now) { return "The lamp is out, and she’s on the prowl." }
   }
 
-  if not clock.is_daytime(world.now) { return "The lamp is out, and she’s on the prowl." }
-  place = world.tank.scenery[routine.favorite_spot(world)].label.lower_ascii()
-  if world.activity == :walking { return "She’s heading for the {place}." }
+  favorite = routine.favorite_spot(world)
+  place = world.tank.scenery[favorite].label.lower_ascii()
+  if world.activity == :walking or world.spot() != favorite {
+    return "She’s heading for the {place}."
+  }
+
   "She’s spending the day in the {place}."
 }
 
-// News that she has settled is stale as soon as she moves on.
+// News that she has settled is stale as soon as she moves on, or the scenery does.
 fn is_fresh(entry: Entry, world: World) -> Bool {
-  has_moved_on = world.activity != :resting or not clock.is_daytime(world.now)
-  world.now - entry.at < fresh_for and not (entry.news is :settled(_) and has_moved_on)
+  if world.now - entry.at >= fresh_for { return false }
+  :settled(scenery) = entry.news else return true
+  world.activity == :resting and clock.is_daytime(world.now) and world.around().scenery == scenery
 }
