@@ -26,3 +26,9 @@ test "the strips at the ends belong to the nearest spots" {
 }
 
 test "a spot's middle is in that spot" (spot: Spot) { expect spot_at(middle_of(spot)) == spot }
+
+test "a spot that the lamp hardly reaches gets no brighter when the lamp goes out" {
+  dim = Tank { brightness: 20 }
+  expect lights(dim) == [11, 19, 15, 9, 2]
+  expect List.filled_by(spot_count, spot => Int(dim.by_night(spot).light)) == [5, 5, 5, 5, 2]
+}
