@@ -1,7 +1,7 @@
 // How she ranks pieces: by cover and protection, less burden, in her present surroundings.
 import ./piece { Growth, Piece }
 import ./species { Species }
-import ./tank { Surroundings }
+import ./tank { Spot, Surroundings, Tank }
 
 pub data Appraisal { cover: Int, protection: Int, burden: Int }
 
@@ -58,4 +58,10 @@ pub proof fn surroundings_matter(species: Species, size: Growth, a: Surroundings
   claim if a.current <= b.current {
     appraise(species, size, a).burden <= appraise(species, size, b).burden
   }
+}
+
+// However the tank is arranged, cover never counts for more at night than by day.
+pub proof fn dark_never_adds_cover(species: Species, size: Growth, tank: Tank, spot: Spot) {
+  claim appraise(species, size, tank.by_night(spot)).cover
+    <= appraise(species, size, tank.by_day(spot)).cover
 }
