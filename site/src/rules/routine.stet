@@ -76,7 +76,8 @@ spec fn daylight_in(world: World) -> Surroundings {
 
 spec fn surroundings_at(now: Int, world: World) -> Surroundings {
   is_lamp_on = 5 * 60 <= now % (24 * 60) < 23 * 60
-  if is_lamp_on { daylight_in(world) } else { Surroundings { ..daylight_in(world), light: 5 } }
+  day = daylight_in(world)
+  if is_lamp_on or day.light < 5 { day } else { Surroundings { ..day, light: 5 } }
 }
 
 // Where one step can take a piece. It never moves from hook to hook, and it counts another molt

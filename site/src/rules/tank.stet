@@ -62,9 +62,10 @@ pub fn Tank.by_day(self, spot: Spot) -> Surroundings {
   Surroundings { scenery, light: @light_at(spot), current: @current_at(spot), danger }
 }
 
-// Only a glimmer from the room gets in at night.
+// There's only a glimmer at night, and never more than the spot gets by day.
 pub fn Tank.by_night(self, spot: Spot) -> Surroundings {
-  Surroundings { ..@by_day(spot), light: 5 }
+  day = @by_day(spot)
+  Surroundings { ..day, light: min(day.light, 5) }
 }
 
 // Light fades with distance from the lamp, but some is scattered everywhere.
