@@ -73,6 +73,7 @@ pub spec fn has_only_budded(wardrobe: Wardrobe, earlier: Wardrobe, now: Minute) 
 // Her favorites grow first, so they get whatever weight she has to spare.
 fn grow(edit wardrobe: Wardrobe, around: Surroundings) -> List<News> {
   claim has_only_grown(wardrobe, old wardrobe) and wardrobe.pieces.size == old wardrobe.pieces.size
+  claim before Wardrobe.retire(_, _, fate) { fate == :withered }
 
   var happenings = List<News>()
   worn = taste.ranked(wardrobe.worn(), around)

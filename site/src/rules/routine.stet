@@ -7,6 +7,7 @@ import ./habits
 import ./piece { Piece, PieceId }
 import ./tank { Position, Spot, Surroundings, middle_of, spot_count }
 import ./taste
+import ./wardrobe { Wardrobe }
 import ./world { Activity, World, molt_after }
 
 pub const step_minutes = 5
@@ -60,6 +61,14 @@ pub fn step(edit world: World) {
 
   claim before growth.pass_hour(_, around) { around == daylight_in(old world) }
   claim before dressing.put_on(_, _, daylight) { daylight == daylight_in(old world) }
+
+  // Nothing goes around the functions whose claims say how she chooses.
+  claim never uses Wardrobe.fasten except [dressing.put_on]
+  claim never uses Wardrobe.retire except [dressing.try_on, growth.grow, growth.spread]
+  claim never uses Wardrobe.resize except [growth.grow, growth.trim]
+  claim never uses dressing.put_on except [dressing.try_on, dressing.carry_over]
+  claim before dressing.try_on(_, id, _, _) { old world.activity == :inspecting(id) }
+  claim before dressing.carry_over(_, _, _) { old world.activity == :picking_over }
 
   world.now += step_minutes
   if world.now % minutes_per_hour == 0 { pass_hour(edit world) }

@@ -41,10 +41,12 @@ pub Entry is Json
 pub World is Json
 
 // It's the same game, at the same time or later. A piece's age is the time since its birthday, so
-// this is what keeps every age true.
+// this is what keeps every age true. She still has every rosette that she had won.
 pub spec fn World.follows(self, earlier: World) -> Bool {
   @now >= earlier.now
     and @wardrobe.keeps_record_of(earlier.wardrobe)
+    and @album.awards.size >= earlier.album.awards.size
+    and @album.awards[..earlier.album.awards.size] == earlier.album.awards
     and every i in earlier.wardrobe.pieces.size..@wardrobe.pieces.size {
       earlier.now <= @wardrobe.pieces[i].origin.born <= @now
     }
