@@ -1,0 +1,23 @@
+import ./helpers { finish_molt, ids }
+
+// A save from the middle of her first molt, with a piece on each shell and one on the sand.
+const mid_molt: Str = embed "samples/mid_molt.json"
+
+test "a real save is read, and she goes on from where she was" {
+  var world = read_save(mid_molt) else panic("it's a good save")
+  expect ids(world.wardrobe.worn()) == [0] and ids(world.wardrobe.on_old_shell()) == [1]
+  finish_molt(edit world)
+  expect ids(world.wardrobe.worn()) == [0, 1] and ids(world.wardrobe.on_sand()) == [2]
+}
+
+test "a save is refused if it's edited to break a rule" {
+  (was, edited) = each(
+    (`"now":650`, `"now":649`),
+    (`"picking_over"`, `"resting"`),
+    (`"is_soft":true`, `"is_soft":false`),
+    (`"old_shell":"right_brow"`, `"hook":"left_brow"`),
+    (`"founder":2`, `"founder":0`),
+  )
+
+  expect read_save(mid_molt.replace(was, edited)) is none
+}
