@@ -79,7 +79,7 @@ task report_unreadable_save {
     show_error("Your saved tank couldn’t be read, so this is a new one.")
   } else {
     @speed = :paused
-    show_error("Another tab has saved a tank that this one can’t read. Reload this page to go on.")
+    show_error("Another tab’s save can’t be read here, so this one has stopped saving. Reload this page.")
   }
 }
 
