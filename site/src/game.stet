@@ -79,7 +79,9 @@ task report_unreadable_save {
     show_error("Your saved tank couldn’t be read, so this is a new one.")
   } else {
     @speed = :paused
-    show_error("Another tab’s save can’t be read here, so this one has stopped saving. Reload this page.")
+    show_error(
+      "Another tab’s save can’t be read here, so this one has stopped saving. Reload this page."
+    )
   }
 }
 
