@@ -6,6 +6,7 @@ import ./rules/world { World }
 with test_tabs
 
 test "the clock runs, and the tank goes dark at night" {
+  set_time_limit(2m)
   tab = open_game()
   expect tab.texts(css(".date")) == ["Day 1, 08:00"]
   wait(1s)
