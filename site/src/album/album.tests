@@ -1,6 +1,7 @@
 import test_tabs { BrowserTab, becomes_true, css, wait }
 import ../helpers { caption, open_game, open_saved }
 import ../rules/helpers as rules
+import ../rules/routine
 import ../rules/world { World }
 
 with test_tabs
@@ -110,4 +111,78 @@ fn shows_lemon_sponge(tab: BrowserTab) -> Bool {
   scale = tab.bounding_box(photo).width / 440.0
   color = tab.color_at(photo, 222.0 * scale, 102.0 * scale)
   color.r > color.b + 100
+}
+
+fn play_until(edit world: World, molts: Int) {
+  while world.wardrobe.molts < molts {
+    routine.skip_to_molt(edit world)
+    rules.finish_molt(edit world)
+  }
+}
+
+fn after_molts(molts: Int) -> World {
+  var world = World(1)
+  play_until(edit world, molts)
+  world
+}
+
+// Before the first thirty molts were kept for good, a save had only the latest thirty.
+fn older_save(molts: Int) -> World {
+  var world = after_molts(molts)
+  world.album.molts.retain(page => page.number > molts - 30)
+  world
+}
+
+// Opens the album, and reads each molt's heading without its date, and each line in between.
+fn listed_molts(tab: BrowserTab) -> List<Text> {
+  tab.click("Album")
+  tab.texts(css(".molt h3, .missing")).map(text => text.cut_text(" Day").0)
+}
+
+fn counting_down(label: Str, from: Int, to: Int) -> List<Text> {
+  List.filled_by(from - to + 1, i => "{label} {from - i}")
+}
+
+// Reads the caption of each of a family's photos without its look's name, and each line in between.
+fn listed_photos(tab: BrowserTab, name: Str) -> List<Text> {
+  tab.click("Families")
+  tab.click(css(".member .name", text: name))
+  tab.texts(css(".polaroid p, .missing")).map(text => text.cut(':').0)
+}
+
+test "after 35 molts the album has them all, and Otis's family has its first photo" {
+  set_time_limit(2m)
+  tab = open_saved(after_molts(35))
+  expect listed_molts(tab) == counting_down("Molt", 35, 1)
+  expect listed_photos(tab, "Otis").last() == "Before molt 1"
+}
+
+test "past sixty molts, a line stands in for those in the middle, and a reload changes nothing" {
+  set_time_limit(3m)
+  var world = World(1)
+  for (molts, line) in [
+    (60, List<Text>()),
+    (61, ["Molt 31 is no longer kept."]),
+    (65, ["Molts 31 to 35 are no longer kept."]),
+  ] {
+    play_until(edit world, molts)
+    expected = counting_down("Molt", molts, molts - 29) + line + counting_down("Molt", 30, 1)
+    tab = open_saved(world)
+    tab.click("Pause")
+    expect listed_molts(tab) == expected
+    tab.reload()
+    expect listed_molts(tab) == expected
+    tab.close()
+  }
+}
+
+test "an older save says which molts it has lost, and keeps the rest of her first thirty" {
+  set_time_limit(2m)
+  tab = open_saved(older_save(35))
+  line = "Molts 1 to 5 are no longer kept."
+  expect listed_molts(tab) == counting_down("Molt", 35, 6) + [line]
+  tab.click("Close")
+  tab.click("Skip to molt")
+  expect becomes_true(4s, () => caption(tab).starts_with("She has molted!"))
+  expect listed_molts(tab) == counting_down("Molt", 36, 6) + [line]
 }
