@@ -20,6 +20,13 @@ pub MoltPage is Json
 pub Award is Json
 pub Album is Json
 
+// The page may have been given its second photo since.
+pub spec fn Album.has_page(self, page: MoltPage) -> Bool {
+  any kept in @molts {
+    kept.number == page.number and kept.at == page.at and kept.before == page.before
+  }
+}
+
 pub fn Album.begin_molt(edit self, number: Int, now: Minute, look: Look) {
   @molts.push(MoltPage { number, at: now, before: look })
   if @molts.size > most_molts { _ = @molts.remove(0) }

@@ -41,6 +41,11 @@ pub fn step(edit world: World) {
     else => false
   }
 
+  // Every molt gets a page in the album.
+  claim if world.wardrobe.molts != old world.wardrobe.molts {
+    world.album.molts.last()?.number == world.wardrobe.molts
+  }
+
   claim if world.is_molting() and not (old world).is_molting() {
     world.now >= old world.next_molt and world.position == middle_of(favorite_spot(world))
   }

@@ -41,12 +41,17 @@ pub Entry is Json
 pub World is Json
 
 // It's the same game, at the same time or later. A piece's age is the time since its birthday, so
-// this is what keeps every age true. She still has every rosette that she had won.
+// this is what keeps every age true. She still has every rosette that she had won, and the album
+// has dropped none of her first 30 molts or her latest 30.
 pub spec fn World.follows(self, earlier: World) -> Bool {
   @now >= earlier.now
     and @wardrobe.keeps_record_of(earlier.wardrobe)
     and @album.awards.size >= earlier.album.awards.size
     and @album.awards[..earlier.album.awards.size] == earlier.album.awards
+    and @wardrobe.molts >= earlier.wardrobe.molts
+    and every page in earlier.album.molts {
+      if page.number <= 30 or page.number > @wardrobe.molts - 30 { @album.has_page(page) }
+    }
     and every i in earlier.wardrobe.pieces.size..@wardrobe.pieces.size {
       earlier.now <= @wardrobe.pieces[i].origin.born <= @now
     }
