@@ -61,7 +61,7 @@ view Guide() {
     <h3>"Every third morning, she molts"</h3>
     <p>
       "Her soft new shell bears only half her usual load, so she carries over her favorites first. "
-      "The album shows each molt, every clipping’s descendants, and nine rosettes to win."
+      "The album shows her first 30 molts and her latest 30, every clipping’s descendants, and nine rosettes to win."
     </p>
   </div>
 }

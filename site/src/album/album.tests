@@ -172,6 +172,9 @@ test "past sixty molts, a line stands in for those in the middle, and a reload c
     expect listed_molts(tab) == expected
     tab.reload()
     expect listed_molts(tab) == expected
+    expect listed_photos(tab, "Mabel")
+      == ["Today"]
+        + expected.map(text => if line.has(text) { text } else { "Before {text.lower_ascii()}" })
     tab.close()
   }
 }

@@ -46,6 +46,13 @@ h4 {
   padding: 16px 4px;
 }
 
+.missing {
+  grid-column: 1 / -1;
+  margin: 0;
+  font: italic 1.05rem var(--font-heading);
+  text-align: center;
+}
+
 @media (max-width: 720px) {
   .families { grid-template-columns: minmax(0, 1fr) }
 

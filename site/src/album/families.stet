@@ -57,7 +57,7 @@ pub view Families() {
 view Profile(piece: Piece) {
   live founder = @pieces[piece.origin.founder]
   live members = game.world.wardrobe.family(@founder.id)
-  live appearances = family.appearances(@founder.id, game.world.album, game.world.look())
+  live appearances = family.appearances(@founder, game.world.album, game.world.look())
 
   <article class="profile">
     <h3>{piece.title()}</h3>
@@ -67,16 +67,20 @@ view Profile(piece: Piece) {
     </p>
     <h4>"The house of {@founder.origin.name}, founded on day {clock.day(@founder.origin.born)}"</h4>
     <p class="summary">{family.summary(@members)}</p>
-    if @appearances.is_empty() {
+    if @appearances.all(appearance => appearance.look is none) {
       <p class="muted">"This family isn’t in any of the album’s molts."</p>
     }
     <div class="photos">
       for appearance in @appearances {
-        <Polaroid
-          look={appearance.look}
-          caption={appearance.caption}
-          featured={@members.map(member => member.id)}
-        />
+        if appearance.look is some(look) {
+          <Polaroid
+            look={look}
+            caption={appearance.caption}
+            featured={@members.map(member => member.id)}
+          />
+        } else {
+          <p class="missing muted">{appearance.caption}</p>
+        }
       }
     </div>
   </article>

@@ -6,7 +6,14 @@
   padding: 14px 4px 20px;
 }
 
-.molt + .molt { border-top: 1px dashed var(--border) }
+:is(.molt, .missing) + :is(.molt, .missing) { border-top: 1px dashed var(--border) }
+
+.missing {
+  margin: 0;
+  padding: 18px 4px;
+  font: italic 1.05rem var(--font-heading);
+  text-align: center;
+}
 
 .notes {
   display: grid;

@@ -16,7 +16,10 @@ pub view Molts() {
     </div>
   }
 
-  for page in game.world.album.molts.reversed() { <Molt page={page}/> }
+  for page in game.world.album.molts.reversed() {
+    <Molt page={page}/>
+    if game.world.album.missing_before(page) is some(line) { <p class="missing muted">{line}</p> }
+  }
 }
 
 view Molt(page: MoltPage) {

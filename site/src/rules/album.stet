@@ -5,8 +5,9 @@ import ./look { Look }
 import ./piece { Piece }
 import ./rosettes { Rosette }
 
-// The oldest pages are dropped after this many, so that the save stays small.
-pub const most_molts = 30
+// The album keeps this many of her first molts, and as many of her latest. Those in between are
+// dropped, so that the save stays small.
+const molts_kept = 30
 
 // `after` is none until she has finished picking over her old shell.
 pub data MoltPage { key number: Int, at: Minute, before: Look, after: Look? = none }
@@ -28,12 +29,21 @@ pub spec fn Album.has_page(self, page: MoltPage) -> Bool {
 }
 
 pub fn Album.begin_molt(edit self, number: Int, now: Minute, look: Look) {
+  @molts.retain(page => page.number <= molts_kept or page.number > number - molts_kept)
   @molts.push(MoltPage { number, at: now, before: look })
-  if @molts.size > most_molts { _ = @molts.remove(0) }
 }
 
 pub fn Album.finish_molt(edit self, look: Look) {
   if not @molts.is_empty() { @molts[@molts.size - 1].after = look }
+}
+
+// The line that stands in for any molts that are missing just before a page.
+pub fn Album.missing_before(self, page: MoltPage) -> Text? {
+  first = (@molts.last_where(other => other.number < page.number)?.number else 0) + 1
+  last = page.number - 1
+  if first > last { return none }
+  if first == last { return "Molt {first} is no longer kept." }
+  "Molts {first} to {last} are no longer kept."
 }
 
 pub fn Album.award_for(self, rosette: Rosette) -> Award? {

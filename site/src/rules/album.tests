@@ -15,13 +15,33 @@ test "a molt's page shows what she carried over and what she left" {
   expect ids(page.carried_over()) == [0, 1] and ids(page.left_behind()) == [2]
 }
 
-test "the album keeps the latest thirty molts" {
-  var album = Album {}
-  for number in 1..=31 {
-    album.begin_molt(number, 0, Look { pieces: [], scenery: :sand })
+// The molts that a line names, read back from its words.
+fn named_in(line: Str) -> List<Int> {
+  match line.words().filter_map(word => word.to_int()) {
+    [only] => [only]
+    [first, last] => List.filled_by(last - first + 1, i => first + i)
+    else => panic("a line names one molt or a run of them")
   }
+}
 
-  expect album.molts.size == 30 and album.molts[0].number == 2
+test "the album keeps her first thirty molts and her latest thirty, and names every other" {
+  // An older save may have lost some from the start already.
+  lost = each(0, 1, 5, 29, 30, 31, 50)
+  var album = Album {}
+  for latest in lost + 1..=100 {
+    album.begin_molt(latest, 0, Look { pieces: [], scenery: :sand })
+    every_molt = List.filled_by(latest, i => i + 1)
+    expect album.molts.map(page => page.number)
+      == every_molt.filter(number => number > lost and not (30 < number <= latest - 30))
+
+    var listed = List<Int>()
+    for page in album.molts {
+      if album.missing_before(page) is some(line) { listed += named_in(line) }
+      listed.push(page.number)
+    }
+
+    expect listed == every_molt
+  }
 }
 
 test "a rosette is won once, by the first look that earns it" {

@@ -1,10 +1,10 @@
 // A clipping and all its descendants.
-import ./album { Album }
+import ./album { Album, MoltPage }
 import ./look { Look }
-import ./piece { Piece, PieceId }
+import ./piece { Piece }
 
-// A photo in which a family appears.
-pub data Appearance { key caption: Text, look: Look }
+// A photo in which a family appears. With no look, it's a line in place of molts that are missing.
+pub data Appearance { key caption: Text, look: Look? }
 
 pub fn summary(family: [Piece]) -> Text {
   descendants = family.size - 1
@@ -16,13 +16,32 @@ pub fn summary(family: [Piece]) -> Text {
 }
 
 // The family today, and then at each molt back to its first.
-pub fn appearances(founder: PieceId, album: Album, today: Look) -> List<Appearance> {
-  var found: List<Appearance> = [Appearance { caption: "Today", look: today }]
+pub fn appearances(founder: Piece, album: Album, today: Look) -> List<Appearance> {
+  var found = List<Appearance>()
+  if is_in(today, founder) { found.push(Appearance { caption: "Today", look: today }) }
   for page in reverse album.molts {
-    found.push(Appearance { caption: "Before molt {page.number}", look: page.before })
+    if is_in(page.before, founder) {
+      found.push(Appearance { caption: "Before molt {page.number}", look: page.before })
+    }
+
+    if album.missing_before(page) is some(line) and may_be_just_before(page, founder, album) {
+      found.push(Appearance { caption: line, look: none })
+    }
   }
 
-  found.filter(appearance => appearance.look.pieces.any(piece => piece.origin.founder == founder))
+  found
+}
+
+fn is_in(look: Look, founder: Piece) -> Bool {
+  look.pieces.any(piece => piece.origin.founder == founder.id)
+}
+
+// A family wasn't in the molts just before a page if it came later, or if the earlier photos show
+// it come and go.
+fn may_be_just_before(page: MoltPage, founder: Piece, album: Album) -> Bool {
+  earlier = album.molts.filter(other => other.number < page.number)
+  last_seen = earlier.find_last_where(other => is_in(other.before, founder))
+  founder.origin.born <= page.at and (last_seen is none or last_seen == earlier.size - 1)
 }
 
 // Families that are still in the tank come first, and otherwise the oldest do.

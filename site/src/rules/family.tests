@@ -1,4 +1,5 @@
 import ./helpers { ids, wearing }
+import ./wardrobe { Wardrobe }
 
 test "a family is followed through its descendants, after the clipping itself has gone" {
   var wardrobe = wearing([(:tube, :left_knee, 30), (:kelp, :crown, 80)]), album = Album {}
@@ -13,7 +14,31 @@ test "a family is followed through its descendants, after the clipping itself ha
   expect summary(wardrobe.family(0)) == "No descendants."
   expect summary(wardrobe.family(1))
     == "3 descendants, in a family of 3 generations. Still in the tank: 3 of 4."
-  expect appearances(0, album, today).map(it => it.caption) == ["Before molt 1"]
-  expect appearances(1, album, today).map(it => it.caption) == ["Today", "Before molt 1"]
+  expect appearances(wardrobe.pieces[0], album, today).map(it => it.caption) == ["Before molt 1"]
+  expect appearances(wardrobe.pieces[1], album, today).map(it => it.caption)
+    == ["Today", "Before molt 1"]
   expect ids(living_first(wardrobe.pieces)) == [1, 2, 3, 4, 0]
+}
+
+// What a family's page lists, if its clipping came at `born` and is in these molts' photos. The
+// album has molts 2, 3, 6 and 7, each at ten times its number.
+fn captions(born: Int, worn_at: [Int]) -> List<Text> {
+  var wardrobe = Wardrobe(), album = Album {}
+  founder = wardrobe.pieces[wardrobe.add_clipping(:kelp, 600, born)]
+  for number in [2, 3, 6, 7] {
+    pieces: List<Piece> = if worn_at.has(number) { [founder] } else { [] }
+    album.begin_molt(number, 10 * number, Look { pieces, scenery: :sand })
+  }
+
+  appearances(founder, album, Look { pieces: [], scenery: :sand }).map(it => it.caption)
+}
+
+test "a family's photos name the missing molts, unless it came later or had gone before them" {
+  (first, middle) = ("Molt 1 is no longer kept.", "Molts 4 to 5 are no longer kept.")
+  expect captions(0, [2, 3, 6])
+    == ["Before molt 6", middle, "Before molt 3", "Before molt 2", first]
+  expect captions(0, [2]) == ["Before molt 2", first]
+  expect captions(25, [3]) == [middle, "Before molt 3"]
+  expect captions(35, []) == [middle]
+  expect captions(65, [7]) == ["Before molt 7"]
 }

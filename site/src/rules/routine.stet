@@ -110,6 +110,12 @@ spec fn can_become(was: Piece, piece: Piece) -> Bool {
 
 fn act(edit world: World) {
   spec around = (old world).around()
+  claim world.follows(old world) and world.now == old world.now
+  claim world.wardrobe.pieces.size == old world.wardrobe.pieces.size
+  claim if (old world).is_consistent() {
+    world.is_consistent()
+      and every i, was in old world.wardrobe.pieces { can_become(was, world.wardrobe.pieces[i]) }
+  }
 
   // She never puts on a piece that's more burden than help, and never lets a good one go while she
   // has room for it.
@@ -143,6 +149,11 @@ pub fn skip_to_molt(edit world: World) {
 
 // Her passengers rest at night, and while they're being moved from shell to shell.
 fn pass_hour(edit world: World) {
+  claim identical(world, World { ..old world, wardrobe: world.wardrobe, diary: world.diary })
+  claim growth.has_only_grown(world.wardrobe, old world.wardrobe)
+  claim growth.has_only_budded(world.wardrobe, old world.wardrobe, world.now)
+  claim if (old world).is_consistent() { world.is_consistent() }
+
   if not clock.is_daytime(world.now) or world.is_molting() { return }
   var rng = random.stream(world.seed, world.now)
   around = world.around()
