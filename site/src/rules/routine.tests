@@ -1,4 +1,5 @@
 import json
+import ./headline
 import ./helpers { finish_molt, ids, run_hours, wearing }
 import ./hooks { Hook }
 import ./news { News }
@@ -52,6 +53,51 @@ test "she molts every third morning, and picks over her old shell without leavin
   expect world.wardrobe.molts == 1 and not world.wardrobe.is_soft and world.spot() == spot
   expect world.wardrobe.pieces[0].molts_survived == 1
   expect clock.date_text(world.next_molt) == "Day 7, 09:00"
+}
+
+// A time on her first molting day.
+fn day_four(hour: Int, minute: Int) -> Int { (3 * 24 + hour) * 60 + minute }
+
+// She's bare, so in the tank as it came the grotto is her favorite.
+fn resting_in(spot: Spot, now: Int) -> World { World { seed: 1, now, position: middle_of(spot) } }
+
+test "she molts in her favorite spot if she's there before eleven" {
+  var world = resting_in(2, day_four(8, 55))
+  skip_to_molt(edit world)
+  expect world.now == day_four(10, 35) and world.position == middle_of(4)
+}
+
+test "at eleven she gives up on her favorite, and molts in the middle of the spot that she's in" {
+  var world = resting_in(0, day_four(8, 55))
+  while world.now < day_four(11, 0) { step(edit world) }
+  expect world.around().scenery == :reef and world.activity == :walking
+  while not world.is_molting() {
+    expect not headline.of(world).contains("grotto")
+    step(edit world)
+  }
+
+  expect world.now == day_four(11, 20) and world.position == middle_of(3)
+}
+
+test "a saved crab who's already late molts where she is, even if it's a later day" {
+  for (now, next_molt) in [(day_four(14, 55), "Day 7, 09:00"), (day_four(26, 0), "Day 8, 09:00")] {
+    var world = read_save(json.encode(resting_in(0, now))) else panic("it's a good save")
+    expect not headline.of(world).contains("grotto")
+    skip_to_molt(edit world)
+    expect world.now == now + 5 and world.position == middle_of(0)
+    finish_molt(edit world)
+    expect clock.date_text(world.next_molt) == next_molt
+  }
+}
+
+test "she molts before noon, though her favorite scenery is moved whenever she comes near" {
+  var world = resting_in(2, day_four(8, 55))
+  while not world.is_molting() and world.now < day_four(11, 55) {
+    if world.around().scenery == :grotto { world.tank.scenery.reverse() }
+    step(edit world)
+  }
+
+  expect world.is_molting()
 }
 
 test "she steps out of her shell toward the middle of the tank" {
