@@ -2,6 +2,7 @@
 // move has to be one of these methods, and has to keep the claims below.
 import ./piece { PieceId }
 import ./routine
+import ./schedule { is_on_schedule }
 import ./species { Species }
 import ./tank { Position, Tank }
 import ./world { World }
@@ -9,9 +10,15 @@ import ./world { World }
 pub type Playthrough { pub readonly world: World }
   claim @world.is_consistent()
   claim every method { @world.follows(old @world) }
-  // Only her own routine moves the clock, or changes a piece or what she can carry.
+  claim every method {
+    if is_on_schedule(old @world) { is_on_schedule(@world) }
+  }
+  // Only her own routine moves her or the clock, or changes a piece or what she can carry.
   claim every method except [step, skip_to_molt] {
     @world.now == old @world.now
+      and @world.position == old @world.position
+      and @world.activity == old @world.activity
+      and @world.next_molt == old @world.next_molt
       and @world.wardrobe.has_shell_of(old @world.wardrobe)
       and @world.wardrobe.pieces[..old @world.wardrobe.pieces.size] == old @world.wardrobe.pieces
   }

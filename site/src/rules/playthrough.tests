@@ -105,7 +105,10 @@ fn meddle(edit game: Playthrough, edit rng: Rng) {
     _ = game.offer(Species.all[rng.below(Species.all.size)], rng.below(1201))
   }
 
-  if rng.below(300) > 0 { return }
+  if rng.below(300) == 0 { rearrange(edit game, edit rng) }
+}
+
+fn rearrange(edit game: Playthrough, edit rng: Rng) {
   var scenery = copy game.world.tank.scenery
   rng.shuffle(edit scenery)
   game.arrange(Tank {
@@ -132,6 +135,31 @@ test "over forty days, the diary, the album and the caption tell just what happe
   }
 
   expect game.world.wardrobe.molts == 13
+}
+
+test "from eleven, however the tank is rearranged, she keeps to her spot and the caption does too" (
+  seed: u32,
+  position: Position,
+) {
+  eleven = (3 * 24 + 11) * 60
+  var game = Playthrough(World { ..World(seed), now: eleven - 180, position })
+  var rng = random.new(seed)
+  while game.world.now < eleven {
+    meddle(edit game, edit rng)
+    rearrange(edit game, edit rng)
+    game.step()
+  }
+
+  spot = game.world.spot()
+  while game.world.wardrobe.molts == 0 or game.world.is_molting() {
+    meddle(edit game, edit rng)
+    rearrange(edit game, edit rng)
+    caption = headline.of(game.world)
+    named = game.world.tank.scenery.filter(it => caption.contains(it.label.lower_ascii()))
+    expect named.all(it => it == game.world.tank.scenery[spot]) and not caption.contains("eye on")
+    game.step()
+    expect game.world.spot() == spot
+  }
 }
 
 test "skipping to a molt gives the same world as waiting for it" (seed: u32, species: Species) {

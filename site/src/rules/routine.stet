@@ -5,6 +5,7 @@ import ./dressing
 import ./growth
 import ./habits
 import ./piece { Piece, PieceId }
+import ./schedule { is_on_schedule, is_the_morning_of }
 import ./tank { Position, Spot, Surroundings, middle_of, spot_count }
 import ./taste
 import ./wardrobe { Wardrobe }
@@ -48,6 +49,26 @@ pub fn step(edit world: World) {
 
   claim if world.is_molting() and not (old world).is_molting() {
     world.now >= old world.next_molt and world.position == middle_of(favorite_spot(world))
+  }
+
+  // She begins each molt on the morning that it's due, and stays in one spot until her shell sets.
+  claim if is_on_schedule(old world)
+      or (old world.activity == :molting and world.activity != :molting) {
+    is_on_schedule(world)
+  }
+
+  claim if is_on_schedule(old world) and world.is_molting() and not (old world).is_molting() {
+    is_the_morning_of(old world.next_molt, world.now)
+  }
+
+  claim if is_on_schedule(old world) and (old world).is_molting() {
+    world.spot() == (old world).spot()
+  }
+
+  // The day that's due moves only as she leaves her shell, and then by three days.
+  claim if is_on_schedule(old world) {
+    world.next_molt - old world.next_molt
+      == (world.wardrobe.molts - old world.wardrobe.molts) * 3 * 24 * 60
   }
 
   // At night and through a molt, no piece is born, and none changes size.
@@ -143,6 +164,7 @@ pub fn skip_to_molt(edit world: World) {
   claim world.follows(old world) and world.is_molting()
   claim world.wardrobe.has_shell_of(old world.wardrobe)
   claim if (old world).is_consistent() { world.is_consistent() }
+  claim if is_on_schedule(old world) { is_on_schedule(world) }
 
   while not world.is_molting() { step(edit world) }
 }
