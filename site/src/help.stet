@@ -60,6 +60,7 @@ view Guide() {
     </p>
     <h3>"Every third morning, she molts"</h3>
     <p>
+      "At 09:00 she makes for her favorite spot. If she hasn’t begun by 11:00, she molts in the spot that she’s in. "
       "Her soft new shell bears only half her usual load, so she carries over her favorites first. "
       "The album shows her first 30 molts and her latest 30, every clipping’s descendants, and nine rosettes to win."
     </p>

@@ -23,7 +23,7 @@ test "time waits while the album is open, however it's closed" {
 test "a molt's page lists what she carried over and what she left" {
   wardrobe =
     rules.wearing([(:fire, :crown, 100), (:dulse, :left_hip, 100), (:fire, :right_hip, 90)])
-  tab = open_saved(World { seed: 1, next_molt: 0, wardrobe })
+  tab = open_saved(World { seed: 1, next_molt: 8 * 60, wardrobe })
   expect becomes_true(8s, () => caption(tab).starts_with("She has molted!"))
   tab.click("Album")
   expect tab.is_visible("She’s still picking over her old shell.") and tab.count(css(".left")) == 0

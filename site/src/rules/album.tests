@@ -5,7 +5,7 @@ import ./tank { Tank }
 import ./world { World }
 
 test "a molt's page shows what she carried over and what she left" {
-  var world = World { seed: 1, next_molt: 0 }
+  var world = World { seed: 1, next_molt: 8 * 60 }
   world.wardrobe =
     wearing([(:fire, :crown, 100), (:dulse, :left_hip, 100), (:fire, :right_hip, 90)])
   routine.skip_to_molt(edit world)

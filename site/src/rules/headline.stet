@@ -11,6 +11,10 @@ pub fn of(world: World) -> Text {
     return entry.news.sentence(world.wardrobe.pieces)
   }
 
+  if world.must_molt_here() {
+    return "She’s getting ready to molt in the {world.around().scenery.label.lower_ascii()}."
+  }
+
   // Once a molt is due, she fetches nothing and makes for her favorite spot, even at night.
   if world.now < world.next_molt or world.activity is :inspecting(_) {
     if world.wardrobe.on_sand().first() is some(clipping) {

@@ -37,8 +37,15 @@ test "she isn't said to be in scenery that was moved away while the tank was pau
 }
 
 test "she isn't said to have her eye on a clipping while she walks off to molt" {
-  var world = World { ..World(1), now: 12 * 60, next_molt: 0 }
+  var world = World { ..World(1), now: 12 * 60, next_molt: 12 * 60 }
   _ = world.offer(:kelp, 1100)
   routine.step(edit world)
   expect of(world) == "She’s heading for the green meadow."
+}
+
+test "from eleven she's said to be getting ready to molt where she is" {
+  var world = World { ..World(1), now: (3 * 24 + 10) * 60 + 55, position: 660 }
+  expect of(world) == "She’s heading for the green meadow."
+  routine.step(edit world)
+  expect of(world) == "She’s getting ready to molt in the open sand."
 }

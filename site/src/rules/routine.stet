@@ -5,7 +5,7 @@ import ./dressing
 import ./growth
 import ./habits
 import ./piece { Piece, PieceId }
-import ./schedule { is_on_schedule, is_the_morning_of }
+import ./schedule { bare_hooks, is_on_schedule, is_the_morning_of }
 import ./tank { Position, Spot, Surroundings, middle_of, spot_count }
 import ./taste
 import ./wardrobe { Wardrobe }
@@ -48,7 +48,9 @@ pub fn step(edit world: World) {
   }
 
   claim if world.is_molting() and not (old world).is_molting() {
-    world.now >= old world.next_molt and world.position == middle_of(favorite_spot(world))
+    world.now >= old world.next_molt
+      and world.position == middle_of(world.spot())
+      and (world.spot() == favorite_spot(world) or world.now >= old world.next_molt + 2 * 60)
   }
 
   // She begins each molt on the morning that it's due, and stays in one spot until her shell sets.
@@ -133,6 +135,7 @@ fn act(edit world: World) {
   spec around = (old world).around()
   claim world.follows(old world) and world.now == old world.now
   claim world.wardrobe.pieces.size == old world.wardrobe.pieces.size
+  claim if old world.activity == :molting { is_on_schedule(world) }
   claim if (old world).is_consistent() {
     world.is_consistent()
       and every i, was in old world.wardrobe.pieces { can_become(was, world.wardrobe.pieces[i]) }
@@ -172,6 +175,7 @@ pub fn skip_to_molt(edit world: World) {
 // Her passengers rest at night, and while they're being moved from shell to shell.
 fn pass_hour(edit world: World) {
   claim identical(world, World { ..old world, wardrobe: world.wardrobe, diary: world.diary })
+  claim if world.is_molting() { identical(world, old world) }
   claim growth.has_only_grown(world.wardrobe, old world.wardrobe)
   claim growth.has_only_budded(world.wardrobe, old world.wardrobe, world.now)
   claim if (old world).is_consistent() { world.is_consistent() }
@@ -190,12 +194,14 @@ fn begin(edit world: World, activity: Activity, minutes: Int) {
 }
 
 fn choose_what_to_do(edit world: World) {
-  spec goal = middle_of(favorite_spot(old world))
+  spec is_late = old world.now >= old world.next_molt + 2 * 60
+  spec goal = middle_of(if is_late { (old world).spot() } else { favorite_spot(old world) })
   spec is_due = old world.now >= old world.next_molt
   spec is_idle = clock.is_daytime(old world.now) and old world.wardrobe.on_sand().is_empty()
 
   // She walks straight to her favorite spot when she's due to molt, and by day unless there's a
-  // clipping to fetch. She molts once she's there, and never before it's due.
+  // clipping to fetch. From two hours after it's due, she makes for the middle of her own spot
+  // instead. She molts once she's there, and never before it's due.
   claim if is_due or is_idle {
     (goal - world.position).abs() == max(0, (goal - old world.position).abs() - stride)
   }
@@ -205,9 +211,8 @@ fn choose_what_to_do(edit world: World) {
   }
 
   if world.now >= world.next_molt {
-    if walk_to(edit world, middle_of(favorite_spot(world))) {
-      begin(edit world, :molting, molting_time)
-    }
+    spot = if world.must_molt_here() { world.spot() } else { favorite_spot(world) }
+    if walk_to(edit world, middle_of(spot)) { begin(edit world, :molting, molting_time) }
   } else if world.wardrobe.on_sand().first() is some(clipping) {
     fetch(edit world, clipping)
   } else if clock.is_daytime(world.now) {
@@ -291,8 +296,11 @@ fn leave_shell(edit world: World) {
 }
 
 fn pick_over_shell(edit world: World) {
+  claim if world.is_molting() { bare_hooks(world.wardrobe) < bare_hooks(old world.wardrobe) }
+
   (around, daylight) = (world.around(), world.daylight())
   if dressing.carry_over(edit world.wardrobe, around, daylight) is some(id) {
+    proof schedule.fills_a_hook(id, world.wardrobe, old world.wardrobe)
     world.note(:carried_over(id))
     begin(edit world, :picking_over, keepsake_time)
     return

@@ -209,7 +209,7 @@ test "she prowls by night, and is back in her spot by day" {
 
 test "nothing grows or buds while she's molting" {
   var world = World(1)
-  world.next_molt = 0
+  world.next_molt = world.now
   skip_to_molt(edit world)
   before = world.wardrobe.pieces.map(piece => piece.size)
   finish_molt(edit world)

@@ -1,6 +1,7 @@
 // Why she's never late for a molt. A new crab is on schedule, and every step and move keeps her so.
 import ./clock
 import ./hooks { Hook }
+import ./piece { PieceId }
 import ./routine { step_minutes, stride }
 import ./tank { middle_of }
 import ./wardrobe { Wardrobe }
@@ -23,6 +24,17 @@ pub spec fn is_on_schedule(world: World) -> Bool {
 }
 
 pub spec fn bare_hooks(wardrobe: Wardrobe) -> Int { Hook.all.count(hook => wardrobe.is_free(hook)) }
+
+pub proof fn fills_a_hook(id: PieceId, wardrobe: Wardrobe, earlier: Wardrobe) {
+  require id < earlier.pieces.size and wardrobe.differs_only_in(id, earlier)
+  require earlier.pieces[id].is_loose() and wardrobe.pieces[id].is_worn()
+  claim bare_hooks(wardrobe) < bare_hooks(earlier)
+
+  prove every hook: Hook { if wardrobe.is_free(hook) { earlier.is_free(hook) } }
+  if wardrobe.pieces[id].place is :hook(filled) {
+    prove earlier.is_free(filled) and not wardrobe.is_free(filled)
+  }
+}
 
 pub spec fn is_the_morning_of(due: clock.Minute, now: clock.Minute) -> Bool {
   now / (24 * 60) == due / (24 * 60) and 9 * 60 <= now % (24 * 60) < 12 * 60

@@ -14,6 +14,7 @@ pub const most_on_sand = 6
 const diary_length = 60
 const days_between_molts = 3
 const molting_hour = 9
+const hours_to_reach_favorite = 2
 
 pub type Activity = resting | walking | inspecting(PieceId) | molting | picking_over
 
@@ -94,6 +95,11 @@ fn World.arrive_with(edit self, species: Species, hook: Hook, size: Growth) {
 // She molts in the morning, every third day.
 pub fn molt_after(now: Minute) -> Minute {
   (now / minutes_per_day + days_between_molts) * minutes_per_day + molting_hour * minutes_per_hour
+}
+
+// From 11:00 on her molting day, she gives up on reaching her favorite spot.
+pub fn World.must_molt_here(self) -> Bool {
+  @now >= @next_molt + hours_to_reach_favorite * minutes_per_hour
 }
 
 pub fn World.spot(self) -> Spot { tank.spot_at(@position) }
