@@ -30,7 +30,10 @@ pub proof fn fills_a_hook(id: PieceId, wardrobe: Wardrobe, earlier: Wardrobe) {
   require earlier.pieces[id].is_loose() and wardrobe.pieces[id].is_worn()
   claim bare_hooks(wardrobe) < bare_hooks(earlier)
 
-  prove every hook: Hook { if wardrobe.is_free(hook) { earlier.is_free(hook) } }
+  prove every hook: Hook {
+    if wardrobe.is_free(hook) { earlier.is_free(hook) }
+  }
+
   if wardrobe.pieces[id].place is :hook(filled) {
     prove earlier.is_free(filled) and not wardrobe.is_free(filled)
   }
