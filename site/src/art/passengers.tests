@@ -1,6 +1,8 @@
 import ../rules/helpers { wearing }
+import ../rules/hooks { Hook }
 import ../rules/routine
 import ../rules/species { Species }
+import ../rules/tank { Position, Spot, middle_of }
 
 data Stage {
   world: World,
@@ -103,4 +105,48 @@ test "every living piece is shown, and any other fades out within four seconds" 
       :watch_molt => while stage.world.is_molting() { stage.watch_step(edit gone_for) }
     }
   }
+}
+
+// No piece is longer than a full-grown kelp, and a shell is widest at its hind feet.
+const longest_piece = 126.0
+const half_a_shell = 132.0
+
+fn is_in_tank(center: Point, radius: F64) -> Bool {
+  radius <= center.x <= F64(tank.width) - radius and radius <= center.y
+}
+
+// `shown_at` is where the picture last had her, which after a skip may be anywhere.
+test "at every frame of a molt, the old shell and all that's on it are inside the tank" (
+  spot: Spot,
+  shown_at: Position,
+  earlier_molts: u8,
+) {
+  var stage = Stage {
+    world: World { seed: 1, position: middle_of(spot), activity: :molting },
+    wearer: Puppet(World { seed: 1, position: shown_at }),
+  }
+
+  stage.world.wardrobe = wearing(Hook.all.map(hook => (Species.kelp, hook, 30)))
+  for _ in 0..earlier_molts % 7 {
+    stage.world.wardrobe.molt()
+    for id, hook in Hook.all { expect stage.world.wardrobe.fasten(id, hook) }
+    stage.world.wardrobe.harden()
+  }
+
+  stage.show_frame()
+  while stage.world.is_molting() {
+    routine.step(edit stage.world)
+    for _ in 0..4 {
+      stage.show_frame()
+      expect is_in_tank(stage.shell.center(), half_a_shell * stage.shell.scale)
+      for _, figure in stage.passengers.figures {
+        if figure.anchor is :husk(_) {
+          expect is_in_tank(figure.root, longest_piece * stage.wearer.scale)
+        }
+      }
+    }
+  }
+
+  // It has come to rest beside her, and not under her.
+  expect (stage.shell.x - stage.wearer.x).abs() > 1.9 * half_a_shell * stage.wearer.scale
 }
