@@ -108,6 +108,9 @@ fn Figure.move(edit self, anchor: Anchor, goal: Mount?, seconds: F64) {
   if anchor is :sand(_) {
     height = max(0.0, -@offset.y - sinking_speed * seconds)
     @offset = at(14.0 * (height / 45.0).sin(), -height)
+  } else if anchor is :husk(_) {
+    // It's fast to the old shell, which keeps it clear of the walls.
+    @offset = Point {}
   } else {
     @offset = @offset * (1.0 - easing(4.5, seconds))
   }

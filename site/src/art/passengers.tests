@@ -45,9 +45,9 @@ test "after a molt her pieces go with the old shell, and what she leaves fades w
   var stage = new_stage()
   stage.settle()
   stage.world.wardrobe.molt()
-  stage.world.shell_position = 200
+  (stage.world.position, stage.world.shell_position) = (700, 515)
   stage.settle()
-  expect stage.passengers.figures.all((_, figure) => (figure.root.x - 200.0).abs() < 60.0)
+  expect stage.passengers.figures.all((_, figure) => (figure.root.x - 370.0).abs() < 60.0)
 
   _ = stage.world.wardrobe.fasten(1, :crown)
   stage.world.wardrobe.harden()

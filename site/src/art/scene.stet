@@ -54,8 +54,12 @@ pub fn Scene.draw(self, pen: Pen, world: World) {
   water.draw_gloom(pen, lamp_x, glow, 0.36)
   water.draw_rays(pen, lamp_x, glow, @seconds)
   @pufferfish.draw(pen)
-  @draw_husk(pen, world)
+  @draw_husk(pen)
   @draw_crab(pen, world)
+
+  // What's on her old shell goes in front of her, so that she can't hide it.
+  for hook in crab.back_to_front { @draw_pieces(pen, world, anchor => anchor == :husk(hook)) }
+  @draw_pieces(pen, world, anchor => anchor is :claw(_) | :sand(_) | :adrift)
 
   // She gets only this lighter wash of the gloom, so that she can be seen even at night.
   water.draw_gloom(pen, lamp_x, glow, 0.28)
@@ -72,21 +76,18 @@ fn Scene.draw_scenery(self, pen: Pen, world: World) {
   }
 }
 
-fn Scene.draw_husk(self, pen: Pen, world: World) {
+fn Scene.draw_husk(self, pen: Pen) {
   if @husk.opacity <= 0.0 { return }
   placed(pen, @husk.center(), 0.0, @husk.scale, () => {
     pen.global_alpha = @husk.opacity
     crab.draw_husk(pen)
   })
-
-  for hook in crab.back_to_front { @draw_pieces(pen, world, anchor => anchor == :husk(hook)) }
 }
 
 fn Scene.draw_crab(self, pen: Pen, world: World) {
   placed(pen, @puppet.center(), 0.0, @puppet.scale, () => crab.draw_body(pen, @puppet.pose))
   for hook in crab.back_to_front { @draw_pieces(pen, world, anchor => anchor == :hook(hook)) }
   placed(pen, @puppet.center(), 0.0, @puppet.scale, () => crab.draw_face(pen, @puppet.pose))
-  @draw_pieces(pen, world, anchor => anchor is :claw(_) | :sand(_) | :adrift)
 }
 
 fn Scene.draw_pieces(self, pen: Pen, world: World, is_chosen: fn(Anchor) -> Bool) {

@@ -30,7 +30,7 @@ pub data World {
   // She doesn't begin anything else until this time.
   busy_until: Minute = 0,
   next_molt: Minute = molt_after(0),
-  // Where she last molted.
+  // Where she left her last shell. The picture takes only the side of her that it's on.
   shell_position: Position = 0,
   // The newest entry is last.
   diary: List<Entry> = [],
