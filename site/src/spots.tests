@@ -1,5 +1,7 @@
-import test_tabs { BrowserTab, becomes_true, css }
-import ./helpers { caption, open_game }
+import test_tabs { BrowserTab, becomes_true, css, wait }
+import ./helpers { caption, open_game, open_saved }
+import ./rules/tank { middle_of }
+import ./rules/world { World }
 
 with test_tabs
 
@@ -34,4 +36,29 @@ test "as she molts her own card says so, and her favorite is marked again afterw
 
   expect becomes_true(20s, () => caption(tab).starts_with("Her new shell has set."))
   expect marks(tab) == [["Green meadow"], ["Green meadow"], [], []]
+}
+
+fn swap_first_two_cards(tab: BrowserTab) {
+  tab.focus(css(".spots li:first-child button"))
+  for key in ["space", "right", "space"] { tab.press(key) }
+}
+
+test "at every step of a molt in any spot, her card alone is marked, even as the scenery moves" {
+  set_time_limit(3m)
+  spot = each(0..5)
+
+  // She's late, so she begins at the next step.
+  tab = open_saved(World { ..World(1), now: (3 * 24 + 11) * 60, position: middle_of(spot) })
+  tab.resize(360, 740)
+  expect becomes_true(1s, () => tab.is_visible("Molting now"))
+  while tab.is_visible("Molting now") {
+    here = tab.texts(css(".spot strong"))[spot]
+    expect marks(tab) == [[], [], [here], [here]]
+    tag = tab.bounding_box(css(".molting-tag"))
+    expect tab.is_visible("Molting here") and tag.x >= 0.0 and tag.x + tag.width <= 360.0
+    if caption(tab).starts_with("She carried Mabel") { swap_first_two_cards(tab) }
+    wait(200ms)
+  }
+
+  expect marks(tab).map(cards => cards.size) == [1, 1, 0, 0]
 }
