@@ -19,6 +19,28 @@
 
 .spots > :global(li:has(.favorite)) { border-color: #ff9aa8 }
 
+.spots > :global(li:has(.molting)) {
+  position: relative;
+  border-color: #ffe3b8;
+  background: var(--accent);
+}
+
+/* It sits on the card's top edge, so that the page doesn't jump when it comes and goes. */
+.molting-tag {
+  position: absolute;
+  top: 0;
+  left: 50%;
+  padding: 0 8px;
+  border-radius: 99px;
+  background: #ffe3b8;
+  color: var(--background);
+  font-size: 0.72rem;
+  font-weight: 700;
+  white-space: nowrap;
+  translate: -50% -68%;
+  pointer-events: none;
+}
+
 .spot {
   display: grid;
   justify-items: start;
@@ -65,4 +87,9 @@
   .spot :global(.needs) { max-width: 4em }
   .appeal { font-size: 0.68rem }
   .appeal :global(svg) { display: none }
+
+  .molting-tag {
+    padding: 0 4px;
+    font-size: 0.68rem;
+  }
 }

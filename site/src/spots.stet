@@ -7,7 +7,12 @@ import ./rules/habits
 import ./rules/routine
 import ./rules/tank { Scenery, Spot }
 
-live favorite = routine.favorite_spot(game.world)
+// Through a molt she stays where she is, whichever spot would suit her half-dressed.
+live favorite: Spot? = if game.world.is_molting() {
+  none
+} else {
+  routine.favorite_spot(game.world)
+}
 
 fn move_scenery(move: sortable.Move<Scenery>) {
   var scenery = copy game.world.tank.scenery
@@ -35,8 +40,9 @@ pub view Spots() {
 view SpotCard(spot: Spot) {
   live around = game.world.tank.by_day(spot)
   live appeal = habits.appeal(game.world.wardrobe.worn(), game.world.tank, spot)
+  live is_molting_here = game.world.is_molting() and spot == game.world.spot()
 
-  <div class="spot" class.favorite={spot == @favorite}>
+  <div class="spot" class.favorite={spot == @favorite} class.molting={@is_molting_here}>
     <strong>{@around.scenery.label}</strong>
     <Needs light={@around.light} current={@around.current}/>
     <span class="appeal">
@@ -44,5 +50,6 @@ view SpotCard(spot: Spot) {
       "Appeal {@appeal}"
       if spot == @favorite { <span class="sr-only">", her favorite"</span> }
     </span>
+    if @is_molting_here { <span class="molting-tag">"Molting here"</span> }
   </div>
 }
