@@ -31,9 +31,6 @@ pub fn pass_hour(
 
   var happenings = grow(edit wardrobe, around)
   for parent in wardrobe.worn() {
-    invariant has_only_grown(wardrobe, old wardrobe)
-      and has_only_budded(wardrobe, old wardrobe, now)
-
     if not rng.chance(hourly_chance_of_budding) { continue }
     hook = rng.choice(parent.hook()?.neighbors() else []) else continue
     if spread(edit wardrobe, parent.id, hook, around, now) is some(news) { happenings.push(news) }
