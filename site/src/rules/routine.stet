@@ -135,6 +135,7 @@ fn act(edit world: World) {
   spec around = (old world).around()
   claim world.follows(old world) and world.now == old world.now
   claim world.wardrobe.pieces.size == old world.wardrobe.pieces.size
+  claim every i, was in old world.wardrobe.pieces { world.wardrobe.pieces[i].size == was.size }
   claim if old world.activity == :molting { is_on_schedule(world) }
   claim if (old world).is_consistent() {
     world.is_consistent()
@@ -175,7 +176,7 @@ pub fn skip_to_molt(edit world: World) {
 // Her passengers rest at night, and while they're being moved from shell to shell.
 fn pass_hour(edit world: World) {
   claim identical(world, World { ..old world, wardrobe: world.wardrobe, diary: world.diary })
-  claim if world.is_molting() { identical(world, old world) }
+  claim if world.is_molting() or not clock.is_daytime(world.now) { identical(world, old world) }
   claim growth.has_only_grown(world.wardrobe, old world.wardrobe)
   claim growth.has_only_budded(world.wardrobe, old world.wardrobe, world.now)
   claim if (old world).is_consistent() { world.is_consistent() }
