@@ -102,6 +102,9 @@ pub fn step(edit world: World) {
   if world.now % minutes_per_hour == 0 { pass_hour(edit world) }
   if world.now >= world.busy_until { act(edit world) }
 
+  // Each thing that she could be doing leaves her on schedule for its own reason.
+  prove if is_on_schedule(old world) { is_on_schedule(world) } by { cases old world.activity }
+
   // The judges wait until she has finished changing.
   if not world.is_molting() { world.album.judge(world.look(), world.now) }
 }
