@@ -1,5 +1,7 @@
 import test_tabs { BrowserTab, becomes_true, css, wait }
-import ./helpers { caption, open_game }
+import ./helpers { caption, open_game, open_saved }
+import ./rules/helpers as rules
+import ./rules/world { World }
 
 with test_tabs
 
@@ -34,4 +36,26 @@ test "a molt plays at normal speed, even when the clock is fast" {
   tab.click("Skip to molt")
   wait(3s)
   expect clock_shows(tab) == ["Day 4, 10:00", "Molting now"]
+}
+
+fn season_shows(tab: BrowserTab) -> List<Text> { tab.texts(css(".season, .next-season, .date")) }
+
+test "the season and the time until the next show by the date, and change at midnight" {
+  tab = open_saved(World { ..World(1), now: rules.time(6, 23, 55), next_molt: rules.time(7, 9, 0) })
+  expect season_shows(tab) == ["Spring", "Summer in 1 hour", "Day 6, 23:00"]
+  wait(1s)
+  expect season_shows(tab) == ["Summer", "Autumn in 6 days", "Day 7, 00:00"]
+  expect caption(tab) == "Summer has come. It’s the season for gold, and violet is out."
+}
+
+test "the time bar fits the narrowest phone, with its longest words" {
+  now = rules.time(1009, 1, 0)
+  tab = open_saved(World { ..World(1), now, next_molt: rules.time(1012, 0, 0) })
+  tab.click("Pause")
+  expect season_shows(tab) == ["Spring", "Summer in 5 days 23 hours", "Day 1009, 01:00"]
+  for width in [320, 360, 721] {
+    tab.resize(width, 640)
+    skip = tab.bounding_box("Skip to molt")
+    expect not tab.overflows_horizontally(css("html")) and skip.x + skip.width <= F64(width)
+  }
 }

@@ -20,6 +20,8 @@ pub fn wearing(outfit: [(Species, Hook, Growth)]) -> Wardrobe {
 
 pub fn ids(pieces: [Piece]) -> List<Int> { pieces.map(piece => Int(piece.id)) }
 
+pub fn time(day: Int, hour: Int, minute: Int) -> Int { ((day - 1) * 24 + hour) * 60 + minute }
+
 pub fn run_hours(edit world: World, hours: Int) {
   for _ in 0..hours * 12 { routine.step(edit world) }
 }

@@ -2,6 +2,7 @@
 import json { Json }
 import ./hooks { Hook }
 import ./piece { Piece, PieceId }
+import ./season { Season }
 import ./tank { Scenery }
 
 pub type News =
@@ -17,6 +18,7 @@ pub type News =
   | molted
   | carried_over(PieceId)
   | hardened(kept: Int, left: Int)
+  | new_season(Season)
 
 pub News is Json
 
@@ -37,6 +39,7 @@ pub fn News.sentence(self, pieces: [Piece]) -> Text {
     :hardened(0, 0) => "Her new shell has set. There was nothing to carry over."
     :hardened(kept, left) =>
       "Her new shell has set. She kept {kept.with_noun("piece", "pieces")}, and left {left} behind."
+    :new_season(it) => "{it.label} has come. It’s the season for {it.in_season.name}, and {it.out_of_season.name} is out."
   }
 }
 

@@ -28,6 +28,7 @@ fn has_come_about(news: News, before: World, after: World) -> Bool {
     :carried_over(id) => was[id].place is :old_shell(_) and now[id].is_worn()
     :hardened(kept, left) => kept == now.count(piece => piece.is_worn())
       and left == was.count(piece => piece.place is :old_shell(_))
+    :new_season(it) => after.season() == it and before.season() != it
   }
 }
 
@@ -42,13 +43,14 @@ fn is_about(news: News, piece: Piece) -> Bool {
     :swapped(a, b) | :overgrew(a, b) => a == piece.id or b == piece.id
     :molted => piece.place is :old_shell(_)
     :hardened(_, _) => piece.place == :gone(:left_on_shell)
-    :moved_in | :settled(_) => false
+    :moved_in | :settled(_) | :new_season(_) => false
   }
 }
 
 fn check_diary(before: World, after: World) {
   news = after.diary.filter(entry => entry.at == after.now).map(entry => entry.news)
   expect news.filter(it => not has_come_about(it, before, after)) == []
+  expect news.has(:new_season(after.season())) == (after.season() != before.season())
   moved = after.wardrobe.pieces.filter(
     piece => before.wardrobe.pieces.get(piece.id)?.place != piece.place
   )

@@ -6,6 +6,7 @@ import ./growth
 import ./habits
 import ./piece { Piece, PieceId }
 import ./schedule { bare_hooks, is_on_schedule, is_the_morning_of }
+import ./season
 import ./tank { Position, Spot, Surroundings, middle_of, spot_count }
 import ./taste
 import ./wardrobe { Wardrobe }
@@ -100,6 +101,7 @@ pub fn step(edit world: World) {
 
   world.now += step_minutes
   if world.now % minutes_per_hour == 0 { pass_hour(edit world) }
+  follow_calendar(edit world)
   if world.now >= world.busy_until { act(edit world) }
 
   // Each thing that she could be doing leaves her on schedule for its own reason.
@@ -190,6 +192,10 @@ fn pass_hour(edit world: World) {
   for news in growth.pass_hour(edit world.wardrobe, around, world.now, edit rng) {
     world.note(news)
   }
+}
+
+fn follow_calendar(edit world: World) {
+  if season.minutes_into(world.now) == 0 { world.note(:new_season(world.season())) }
 }
 
 fn begin(edit world: World, activity: Activity, minutes: Int) {

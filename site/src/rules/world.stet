@@ -6,6 +6,7 @@ import ./hooks { Hook }
 import ./look { Look }
 import ./news { News }
 import ./piece { Growth, PieceId }
+import ./season { Season }
 import ./species { Species }
 import ./tank { Position, Spot, Surroundings, Tank }
 import ./wardrobe { Wardrobe }
@@ -103,6 +104,8 @@ pub fn World.must_molt_here(self) -> Bool {
 }
 
 pub fn World.spot(self) -> Spot { tank.spot_at(@position) }
+
+pub fn World.season(self) -> Season { season.at(@now) }
 
 // Her present surroundings.
 pub fn World.around(self) -> Surroundings {

@@ -10,6 +10,17 @@ test "a real save is read, and she goes on from where she was" {
   expect ids(world.wardrobe.worn()) == [0, 1] and ids(world.wardrobe.on_sand()) == [2]
 }
 
+// A save from noon on day 15, which the page wrote before it had seasons or ribbons.
+const day_15: Str = embed "samples/day_15.json"
+
+test "an older save opens in autumn, with all that it had" {
+  world = read_save(day_15) else panic("it's a good save")
+  expect world.season() == :autumn
+  expect ids(world.wardrobe.worn()) == [0, 2, 3, 4, 5, 7, 9, 10, 11]
+  expect ids(world.wardrobe.on_sand()) == [12, 13]
+  expect (world.album.molts.size, world.album.awards.size, world.diary.size) == (4, 4, 43)
+}
+
 test "a save is refused if it's edited to break a rule" {
   (was, edited) = each(
     (`"now":650`, `"now":649`),

@@ -1,0 +1,32 @@
+// The tank's year, in which each color has its turn in fashion and its turn out of it.
+import json { Json }
+import ./clock { Minute, minutes_per_day }
+import ./species { Species, Tint }
+
+const length = 6 * minutes_per_day
+
+pub table Season | label: Str | in_season: Tint | out_of_season: Tint | wild_clipping: Species {
+  spring         | "Spring"   | :green          | :red                | :lettuce
+  summer         | "Summer"   | :gold           | :violet             | :kelp
+  autumn         | "Autumn"   | :red            | :green              | :dulse
+  winter         | "Winter"   | :violet         | :gold               | :wrack
+}
+
+pub Season is Json
+
+pub fn at(now: Minute) -> Season {
+  claim result == match (clock.day(now) - 1) % 24 + 1 {
+    1..=6 => Season.spring
+    7..=12 => :summer
+    13..=18 => :autumn
+    else => :winter
+  }
+
+  Season.all[now / length % Season.all.size]
+}
+
+pub fn Season.next(self) -> Season { Season.all[(Int(self) + 1) % Season.all.size] }
+
+pub fn minutes_into(now: Minute) -> Int { now % length }
+
+pub fn minutes_left(now: Minute) -> Int { length - minutes_into(now) }
