@@ -16,13 +16,13 @@ test "the clock runs, and the tank goes dark at night" {
   expect tank_color(tab, 420.0, 140.0).g < by_day.g * 2 / 3
 }
 
-test "she walks from the open sand to the meadow" {
+test "she walks from the open sand to the reef" {
   tab = open_game()
   wait(200ms)
-  expect is_shell(tank_color(tab, 550.0, 505.0)) and not is_shell(tank_color(tab, 335.0, 500.0))
+  expect is_shell(tank_color(tab, 550.0, 505.0)) and not is_shell(tank_color(tab, 865.0, 500.0))
   wait(4s)
-  expect is_shell(tank_color(tab, 335.0, 500.0)) and not is_shell(tank_color(tab, 555.0, 500.0))
-  expect caption(tab) == "She has settled in the green meadow for the day."
+  expect is_shell(tank_color(tab, 865.0, 500.0)) and not is_shell(tank_color(tab, 555.0, 500.0))
+  expect caption(tab) == "She has settled in the red reef for the day."
 }
 
 fn kelp_colors(tab: BrowserTab) -> List<TestColor> {

@@ -1,5 +1,6 @@
 import test_tabs { BrowserTab, becomes_true, css, role, wait }
-import ./helpers { caption, open_game, point_in_tank, tank_color }
+import ./helpers { caption, open_game, open_saved, point_in_tank, tank_color }
+import ./rules/helpers as rules
 
 with test_tabs
 
@@ -22,7 +23,7 @@ test "the sliders and the pump's side change each spot's light and current" {
 }
 
 test "each spot shows its appeal, and the best is marked" {
-  tab = open_game()
+  tab = open_saved(rules.new_in_summer())
 
   // In the meadow, her sting takes the danger from 20 to 14. Cover less burden is 53 - 10 for the
   // lettuce, whose comfort is 83, and 11 - 9 for the fire sponge, whose comfort is 37.
@@ -43,7 +44,7 @@ test "the lamp follows a drag along its rail, and stays put afterward" {
 }
 
 test "moving the scenery changes the tank, and she follows her meadow" {
-  tab = open_game()
+  tab = open_saved(rules.new_in_summer())
   tab.focus(css(".spots li:nth-child(2) button"))
   for key in ["space", "right", "space"] { tab.press(key) }
   expect tab.texts(css(".spot strong"))[..3] == ["Kelp forest", "Open sand", "Green meadow"]

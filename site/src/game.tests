@@ -136,7 +136,7 @@ test "a save that puts two pieces on one hook is refused, and the player is told
   tab.store(:local, "crab", text.replace("right_brow", "left_shoulder"), is_heard: false)
   tab.reload()
   expect tab.has_text(css(".toast"), "Your saved tank couldn’t be read")
-  expect tab.texts(css(".piece .name")) == ["Otis", "Mabel"]
+  expect tab.texts(css(".piece .name")) == ["Mabel", "Otis"]
 
   // The new tank is saved in its place, and the old text is kept beside it.
   wait(3s)

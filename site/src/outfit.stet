@@ -125,7 +125,7 @@ view Story(piece: Piece) {
       if piece.hook() is some(hook) {
         gets = comfort.exposure(hook, piece.size, @look.pieces, @daylight)
         " By day it gets {gets.light} light and {gets.current} current here. "
-        {biography.wishes(piece.origin.species, gets)}
+        {biography.wishes(piece.origin.species, gets, @daylight.season)}
       }
     </p>
   </div>

@@ -20,7 +20,7 @@ fn shows_lettuce(tab: BrowserTab) -> Bool {
 }
 
 test "the ranking shows each piece's figures, and changes with her surroundings" {
-  tab = open_game()
+  tab = open_saved(rules.new_in_summer())
   tab.click("Pause")
 
   // She starts on the open sand, with light 70, current 41 and danger 25.
@@ -37,8 +37,15 @@ test "the ranking shows each piece's figures, and changes with her surroundings"
   expect names(tab) == ["Mabel", "Otis"]
 }
 
+test "in spring her lettuce has full cover on the sand, and her fire sponge is fading" {
+  tab = open_game()
+  expect names(tab) == ["Mabel", "Otis"]
+  expect figures(tab, 1) == ["49", "0", "8", "41"] and figures(tab, 2) == ["10", "15", "8", "17"]
+  expect tab.texts(css(".piece small")) == ["thriving", "fading"]
+}
+
 test "at night she ranks by the dark, in which cover counts for less" {
-  tab = open_saved(World { ..World(1), now: 24 * 60 })
+  tab = open_saved(World { ..rules.new_in_summer(), now: rules.time(8, 0, 0) })
   expect figures(tab, 2) == ["13", "0", "8", "5"]
 }
 
@@ -79,7 +86,7 @@ test "a name opens that piece's story and picks it out in the photo, until it's 
   tab.click("Otis")
   expect tab.texts(css(".story strong, .story p")) == [
     "Otis the fire sponge, 3.6 g, on her right brow",
-    "Otis came as a clipping under an hour ago. By day it gets 65 light and 26 current here. It would like less light and more current.",
+    "Otis came as a clipping under an hour ago. By day it gets 65 light and 26 current here. It would like less light and more current. It’s fading whatever it gets, since red is out of season in spring.",
   ]
 
   expect not shows_lettuce(tab)

@@ -38,8 +38,9 @@ pub view Spots() {
 }
 
 view SpotCard(spot: Spot) {
-  live around = game.world.tank.by_day(spot)
-  live appeal = habits.appeal(game.world.wardrobe.worn(), game.world.tank, spot)
+  live around = game.world.tank.by_day(spot, game.world.season())
+  live appeal =
+    habits.appeal(game.world.wardrobe.worn(), game.world.tank, spot, game.world.season())
   live is_molting_here = game.world.is_molting() and spot == game.world.spot()
 
   <div class="spot" class.favorite={spot == @favorite} class.molting={@is_molting_here}>

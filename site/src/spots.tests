@@ -62,3 +62,10 @@ test "at every step of a molt in any spot, her card alone is marked, even as the
 
   expect marks(tab).map(cards => cards.size) == [1, 1, 0, 0]
 }
+
+test "in a new tank it's spring, so her lettuce hides her anywhere and the reef is her favorite" {
+  tab = open_game()
+  expect tab.texts(css(".appeal")).map(text => copy text.cut(',').0.trim())
+    == [151, 170, 167, 171, 136].map(appeal => "Appeal {appeal}")
+  expect marks(tab) == [["Red reef"], ["Red reef"], [], []]
+}

@@ -3,7 +3,7 @@ header {
   flex-wrap: wrap;
   align-items: baseline;
   gap: 0 12px;
-  margin-bottom: 6px;
+  margin-bottom: 10px;
 }
 
 h2 { font: 700 1.25rem var(--font-heading) }
@@ -20,10 +20,11 @@ select {
 .tray {
   display: grid;
   grid-template-columns: repeat(8, minmax(0, 1fr));
-  gap: 6px;
+  gap: 10px 6px;
 }
 
 .clipping {
+  position: relative;
   display: grid;
   grid-template-rows: auto 1fr auto;
   place-items: center;

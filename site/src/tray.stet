@@ -5,6 +5,7 @@ import ./game
 import ./needs { Needs }
 import ./rules/species { Species }
 import ./rules/tank { Position, Scenery }
+import ./season_mark { SeasonMark }
 import ./swatch { Swatch }
 
 table description(species: Species) -> Str {
@@ -82,6 +83,7 @@ pub view Tray() {
         <button
           class="plain clipping"
           aria-label="Offer {species.label}"
+          aria-describedby="season-of-{species.name}"
           data-tip={description(species)}
           on.pointerdown={press(species, event)}
           on.click={click(species, event)}
@@ -89,6 +91,7 @@ pub view Tray() {
           <Swatch species={species}/>
           <span>{species.label}</span>
           <Needs light={species.light} current={species.current}/>
+          <SeasonMark id="season-of-{species.name}" species={species}/>
         </button>
       }
     </div>

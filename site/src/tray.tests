@@ -1,5 +1,6 @@
 import test_tabs { BrowserTab, becomes_true, css, wait }
 import ./helpers { caption, is_shell, open_game, open_saved, point_in_tank, tank_color }
+import ./rules/helpers as rules
 import ./rules/tank { Tank, spot_at }
 import ./rules/world { World, read_save }
 
@@ -24,6 +25,18 @@ test "each clipping shows its own color and needs" {
   expect lettuce.g > lettuce.r and lettuce.g > lettuce.b
   fire = tab.color_at(css(".clipping:nth-child(7) .swatch"), 29.0, 45.0)
   expect fire.r > 2 * fire.g and fire.r > 2 * fire.b
+}
+
+test "the clippings are marked in or out of season, and the marks change with it" {
+  (yes, no) = ("In season", "Out of season")
+  tab = open_saved(World { ..World(1), now: rules.time(6, 23, 55), next_molt: rules.time(7, 9, 0) })
+  expect season_marks(tab) == [yes, "", no, "", yes, "", no, ""]
+  wait(1s)
+  expect season_marks(tab) == ["", yes, "", no, "", yes, "", no]
+}
+
+fn season_marks(tab: BrowserTab) -> List<Text> {
+  List.filled_by(8, i => tab.texts(css(".clipping:nth-child({i + 1}) .season-mark")).join(""))
 }
 
 test "she puts on a clipping that's clicked" {

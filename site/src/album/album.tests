@@ -83,7 +83,7 @@ test "the diary lists what has happened, with the newest first" {
   tab.click("Album")
   tab.click("Diary")
   expect tab.texts(css(".diary li > div")) == [
-    "She has settled in the green meadow for the day.",
+    "She has settled in the red reef for the day.",
     "She has moved in with two passengers, and plenty of bare hooks.",
   ]
 }
@@ -150,11 +150,11 @@ fn listed_photos(tab: BrowserTab, name: Str) -> List<Text> {
   tab.texts(css(".polaroid p, .missing")).map(text => text.cut(':').0)
 }
 
-test "after 35 molts the album has them all, and Otis's family has its first photo" {
+test "after 35 molts the album has them all, and Mabel's family has its first photo" {
   set_time_limit(2m)
   tab = open_saved(after_molts(35))
   expect listed_molts(tab) == counting_down("Molt", 35, 1)
-  expect listed_photos(tab, "Otis").last() == "Before molt 1"
+  expect listed_photos(tab, "Mabel").last() == "Before molt 1"
 }
 
 test "past sixty molts, a line stands in for those in the middle, and a reload changes nothing" {
@@ -165,7 +165,12 @@ test "past sixty molts, a line stands in for those in the middle, and a reload c
     (61, ["Molt 31 is no longer kept."]),
     (65, ["Molts 31 to 35 are no longer kept."]),
   ] {
-    play_until(edit world, molts)
+    // Each molt follows the last at once, so that Mabel sees them all before she's out of season.
+    while world.wardrobe.molts < molts {
+      world.next_molt = world.now
+      play_until(edit world, world.wardrobe.molts + 1)
+    }
+
     expected = counting_down("Molt", molts, molts - 29) + line + counting_down("Molt", 30, 1)
     tab = open_saved(world)
     tab.click("Pause")

@@ -16,7 +16,7 @@ pub fn easing(rate: F64, seconds: F64) -> F64 { 1.0 - (-rate * seconds).exp() }
 
 // The current at a spot, from -1 to 1, where more than 0 is to the right.
 pub fn flow_at(arranged: Tank, spot: tank.Spot) -> F64 {
-  F64(arranged.by_day(spot).current) / (if arranged.pump_side == :left { 100.0 } else { -100.0 })
+  F64(arranged.current_at(spot)) / (if arranged.pump_side == :left { 100.0 } else { -100.0 })
 }
 
 pub fn Ambience.new(world: World) -> Ambience {

@@ -58,10 +58,10 @@ test "a rosette is won once, by the first look that earns it" {
   expect album.awards.map(award => (award.rosette, Int(award.at))) == [(:seeing_red, 20)]
 }
 
-// The rosettes won in twelve days by a player who offers these clippings every morning.
+// The rosettes won in a year by a player who offers these clippings every morning.
 fn won_with(tank: Tank, clippings: [Species]) -> List<Rosette> {
   var world = World { ..World(7), tank }
-  for _ in 0..12 {
+  for _ in 0..24 {
     for species in clippings { _ = world.offer(species, world.within_reach()) }
     run_hours(edit world, 24)
   }

@@ -2,6 +2,7 @@
 import ./clock { Minute }
 import ./comfort { Exposure }
 import ./piece { Fate, Piece }
+import ./season { Season }
 import ./species { Species }
 
 // A gap of this much or less between what a piece gets and what it likes isn't worth a complaint.
@@ -36,14 +37,19 @@ pub fn history(piece: Piece, pieces: [Piece], now: Minute) -> Text {
   "{story}, and has come through {piece.molts_survived.with_noun("molt", "molts")}."
 }
 
-pub fn wishes(species: Species, gets: Exposure) -> Text {
+// What a worn piece would like, and whether the season is against it.
+pub fn wishes(species: Species, gets: Exposure, season: Season) -> Text {
   wanted =
     wish(species.light - gets.light, "light") + wish(species.current - gets.current, "current")
-  if wanted.is_empty() {
-    "It has all that it needs."
-  } else {
-    "It would like {wanted.join(" and ")}."
+  var said = List<Text>()
+  if not wanted.is_empty() { said.push("It would like {wanted.join(" and ")}.") }
+  if season.shuns(species) {
+    said.push(
+      "It’s fading whatever it gets, since {species.tint.name} is out of season in {season.name}."
+    )
   }
+
+  if said.is_empty() { "It has all that it needs." } else { said.join(" ") }
 }
 
 fn wish(shortfall: Int, need: Str) -> List<Text> {
@@ -51,7 +57,10 @@ fn wish(shortfall: Int, need: Str) -> List<Text> {
   if shortfall > 0 { ["more {need}"] } else { ["less {need}"] }
 }
 
-expect wishes(:kelp, Exposure { light: 48, current: 92 }) == "It has all that it needs."
+expect wishes(:kelp, Exposure { light: 48, current: 92 }, :spring) == "It has all that it needs."
 
-expect wishes(:kelp, Exposure { light: 47, current: 93 })
+expect wishes(:kelp, Exposure { light: 47, current: 93 }, :spring)
   == "It would like more light and less current."
+
+expect wishes(:kelp, Exposure { light: 60, current: 80 }, :winter)
+  == "It’s fading whatever it gets, since gold is out of season in winter."

@@ -88,5 +88,12 @@ pub fn of(piece: Piece, worn: [Piece], around: Surroundings) -> Percent {
 }
 
 pub fn mood_of(piece: Piece, worn: [Piece], around: Surroundings) -> Mood {
+  claim if piece.origin.species.tint == around.season.out_of_season {
+    result == :fading and result.hourly_growth < 0
+  } else {
+    result == mood_at(of(piece, worn, around))
+  }
+
+  if around.season.shuns(piece.origin.species) { return :fading }
   mood_at(of(piece, worn, around))
 }

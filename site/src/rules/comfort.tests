@@ -1,6 +1,12 @@
 import ./helpers { wearing }
 
-const meadow = Surroundings { scenery: :meadow, light: 80, current: 50, danger: 20 }
+const meadow = Surroundings {
+  scenery: :meadow,
+  light: 80,
+  current: 50,
+  danger: 20,
+  season: :spring,
+}
 
 test "each hook gets its own share of light and current" {
   expect exposure(:crown, 30, [], meadow) == Exposure { light: 90, current: 55 }

@@ -1,7 +1,13 @@
 import ./helpers { ids, wearing }
 import ./species { Species }
 
-const meadow = Surroundings { scenery: :meadow, light: 80, current: 50, danger: 20 }
+const meadow = Surroundings {
+  scenery: :meadow,
+  light: 80,
+  current: 50,
+  danger: 20,
+  season: :spring,
+}
 
 fn offer(edit wardrobe: Wardrobe, species: Species, around: Surroundings) -> Verdict {
   try_on(edit wardrobe, wardrobe.add_clipping(species, 600, 0), around, around)
@@ -18,7 +24,7 @@ test "she puts each clipping on the free hook that suits it best" {
 
 test "she declines a clipping that's more burden than help, even when she's bare" {
   var wardrobe = Wardrobe()
-  rapids = Surroundings { scenery: :sand, light: 0, current: 100, danger: 10 }
+  rapids = Surroundings { scenery: :sand, light: 0, current: 100, danger: 10, season: :spring }
   expect offer(edit wardrobe, :kelp, rapids) == :not_worth_it
   expect wardrobe.pieces[0].place == :gone(:declined)
 }

@@ -1,7 +1,13 @@
 import random
 import ./helpers { random_outfit, random_surroundings, wearing }
 
-const meadow = Surroundings { scenery: :meadow, light: 80, current: 50, danger: 20 }
+const meadow = Surroundings {
+  scenery: :meadow,
+  light: 80,
+  current: 50,
+  danger: 20,
+  season: :spring,
+}
 
 fn sizes(wardrobe: Wardrobe) -> List<Int> { wardrobe.worn().map(piece => Int(piece.size)) }
 
@@ -14,8 +20,22 @@ test "pieces grow, hold on or fade, by how well their needs are met" {
     (:lettuce, :left_shoulder, 99),
   ])
 
-  expect grow(edit wardrobe, meadow).is_empty()
+  expect grow(edit wardrobe, Surroundings { ..meadow, season: :summer }).is_empty()
   expect sizes(wardrobe) == [33, 31, 29, 30, 100]
+}
+
+test "out of season, a piece fades where it would thrive, can't bud, and can be smothered" {
+  autumn = Surroundings { ..meadow, light: 80, season: :autumn }
+  var wardrobe =
+    wearing([(:lettuce, :left_knee, 80), (:lettuce, :crown, 31), (:kelp, :left_brow, 80)])
+  _ = grow(edit wardrobe, autumn)
+  expect sizes(wardrobe)[..2] == [79, 30]
+  expect spread(edit wardrobe, 0, :left_hip, autumn, 0) is none
+
+  in_a_current = Surroundings { ..autumn, current: 65 }
+  expect spread(edit wardrobe, 2, :crown, Surroundings { ..in_a_current, season: :spring }, 0)
+    is none
+  expect spread(edit wardrobe, 2, :crown, in_a_current, 0) == :overgrew(3, 1)
 }
 
 test "a piece that fades away lets go of its hook" {
@@ -28,15 +48,16 @@ test "a piece that fades away lets go of its hook" {
 test "when there's little to spare, her favorite gets it" {
   var wardrobe = wearing([
     (:kelp, :left_knee, 30),
-    (:fire, :left_hip, 100),
-    (:fire, :right_hip, 100),
+    (:breadcrumb, :left_hip, 100),
+    (:breadcrumb, :right_hip, 100),
     (:kelp, :right_knee, 95),
     (:lettuce, :crown, 30),
+    (:kelp, :left_shoulder, 100),
   ])
 
   expect wardrobe.spare() == 10
   _ = grow(edit wardrobe, meadow)
-  expect sizes(wardrobe) == [30, 100, 100, 95, 33]
+  expect sizes(wardrobe) == [30, 100, 100, 95, 33, 100]
 }
 
 test "only a large piece that's growing can bud" {
@@ -145,6 +166,13 @@ fn model_growth(piece: Piece, pieces: [Piece], around: Surroundings) -> Int {
   }
 
   species = piece.origin.species
+  if (around.season, species.tint) is (:spring, :red)
+      | (:summer, :violet)
+      | (:autumn, :green)
+      | (:winter, :gold) {
+    return -1
+  }
+
   miss =
     (light.clamp(0, 100) - species.light).abs() + (current.clamp(0, 100) - species.current).abs()
   if miss <= 25 { 3 } else if miss <= 45 { 1 } else if miss <= 60 { 0 } else { -1 }

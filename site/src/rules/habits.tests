@@ -2,11 +2,13 @@ import ./helpers { wearing }
 import ./species { Species }
 import ./tank { Scenery }
 
+// It isn't this species' season, so only matching scenery gives it full cover.
 fn favorite_in(species: Species, tank: Tank) -> Scenery {
-  tank.scenery[favorite_spot(wearing([(species, :crown, 70)]).worn(), tank, 2)]
+  season: Season = if species.tint == :violet { :spring } else { :winter }
+  tank.scenery[favorite_spot(wearing([(species, :crown, 70)]).worn(), tank, 2, season)]
 }
 
-test "a bare crab hides in the grotto" { expect favorite_spot([], Tank {}, 0) == 4 }
+test "a bare crab hides in the grotto" { expect favorite_spot([], Tank {}, 0, :spring) == 4 }
 
 test "her outfit draws her to where it blends in and grows" {
   expect favorite_in(:lettuce, Tank {}) == :meadow
@@ -30,10 +32,11 @@ test "the pufferfish drives her under cover, and never out onto the sand" {
 test "an appeal, worked out by hand" {
   // The meadow has light 85, current 52 and danger 20. The lettuce has cover 60 and burden 13, and
   // its comfort on her crown is 73.
-  expect appeal(wearing([(:lettuce, :crown, 70)]).worn(), Tank {}, 1) == 80 + 47 + 24
+  expect appeal(wearing([(:lettuce, :crown, 70)]).worn(), Tank {}, 1, :spring) == 80 + 47 + 24
 }
 
 test "with enough stings she doesn't mind the pufferfish at all" {
   worn = wearing([(:fire, :crown, 100), (:fire, :left_hip, 100)]).worn()
-  expect appeal(worn, Tank { has_pufferfish: true }, 2) == appeal(worn, Tank {}, 2)
+  expect appeal(worn, Tank { has_pufferfish: true }, 2, :spring)
+    == appeal(worn, Tank {}, 2, :spring)
 }

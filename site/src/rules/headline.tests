@@ -1,7 +1,7 @@
-import ./helpers { run_hours }
+import ./helpers { new_in_summer, run_hours, time }
 
 test "old news gives way to what she's doing" {
-  var world = World(1)
+  var world = new_in_summer()
   run_hours(edit world, 2)
   expect of(world) == "She has settled in the green meadow for the day."
   run_hours(edit world, 2)
@@ -11,7 +11,7 @@ test "old news gives way to what she's doing" {
   routine.step(edit world)
   expect of(world) == "She’s heading for the green meadow."
 
-  world.now = 23 * 60
+  world.now = time(7, 23, 0)
   expect of(world) == "The lamp is out, and she’s on the prowl."
   _ = world.offer(:kelp, 100)
   expect of(world) == "She has her eye on Pearl the sugar kelp."
@@ -20,7 +20,7 @@ test "old news gives way to what she's doing" {
 }
 
 test "she isn't said to have settled somewhere that she has left" {
-  var world = World(1)
+  var world = new_in_summer()
   run_hours(edit world, 1)
   world.tank.scenery.swap(1, 2)
   routine.step(edit world)
@@ -29,7 +29,7 @@ test "she isn't said to have settled somewhere that she has left" {
 
 test "she isn't said to be in scenery that was moved away while the tank was paused" {
   for hours in [1, 5] {
-    var world = World(1)
+    var world = new_in_summer()
     run_hours(edit world, hours)
     world.tank.scenery.swap(1, 2)
     expect of(world) == "She’s heading for the green meadow."
@@ -37,14 +37,14 @@ test "she isn't said to be in scenery that was moved away while the tank was pau
 }
 
 test "she isn't said to have her eye on a clipping while she walks off to molt" {
-  var world = World { ..World(1), now: 12 * 60, next_molt: 12 * 60 }
+  var world = World { ..World(1), now: time(7, 12, 0), next_molt: time(7, 12, 0) }
   _ = world.offer(:kelp, 1100)
   routine.step(edit world)
   expect of(world) == "She’s heading for the green meadow."
 }
 
 test "from eleven she's said to be getting ready to molt where she is" {
-  var world = World { ..World(1), now: (3 * 24 + 10) * 60 + 55, position: 660 }
+  var world = World { ..new_in_summer(), now: time(10, 10, 55), position: 660 }
   expect of(world) == "She’s heading for the green meadow."
   routine.step(edit world)
   expect of(world) == "She’s getting ready to molt in the open sand."

@@ -2,6 +2,7 @@ import random { Rng }
 import ./hooks { Hook }
 import ./piece { Growth, Piece }
 import ./routine
+import ./season { Season }
 import ./species { Species }
 import ./tank { Scenery, Surroundings }
 import ./wardrobe { Wardrobe }
@@ -21,6 +22,12 @@ pub fn wearing(outfit: [(Species, Hook, Growth)]) -> Wardrobe {
 pub fn ids(pieces: [Piece]) -> List<Int> { pieces.map(piece => Int(piece.id)) }
 
 pub fn time(day: Int, hour: Int, minute: Int) -> Int { ((day - 1) * 24 + hour) * 60 + minute }
+
+// A new crab on the first morning of summer, when neither of her passengers is in or out of season
+// and the green meadow is her favorite.
+pub fn new_in_summer() -> World {
+  World { ..World(1), now: time(7, 8, 0), next_molt: time(10, 9, 0) }
+}
 
 pub fn run_hours(edit world: World, hours: Int) {
   for _ in 0..hours * 12 { routine.step(edit world) }
@@ -54,5 +61,6 @@ pub fn random_surroundings(edit rng: Rng) -> Surroundings {
     light: rng.below(101),
     current: rng.below(101),
     danger: rng.below(101),
+    season: Season.all[rng.below(Season.all.size)],
   }
 }

@@ -6,7 +6,7 @@ import ./growth
 import ./habits
 import ./piece { Piece, PieceId }
 import ./schedule { bare_hooks, is_on_schedule, is_the_morning_of }
-import ./season
+import ./season { Season }
 import ./tank { Position, Spot, Surroundings, middle_of, spot_count }
 import ./taste
 import ./wardrobe { Wardrobe }
@@ -88,8 +88,13 @@ pub fn step(edit world: World) {
     around == surroundings_at(old world.now + step_minutes, old world)
   }
 
-  claim before growth.pass_hour(_, around) { around == daylight_in(old world) }
-  claim before dressing.put_on(_, _, daylight) { daylight == daylight_in(old world) }
+  claim before growth.pass_hour(_, around) {
+    around == daylight_at(old world.now + step_minutes, old world)
+  }
+
+  claim before dressing.put_on(_, _, daylight) {
+    daylight == daylight_at(old world.now + step_minutes, old world)
+  }
 
   // Nothing goes around the functions whose claims say how she chooses.
   claim never uses Wardrobe.fasten except [dressing.put_on]
@@ -112,13 +117,13 @@ pub fn step(edit world: World) {
 }
 
 // These two leave World's own methods alone, so that a slip in one of those is noticed.
-spec fn daylight_in(world: World) -> Surroundings {
-  world.tank.by_day(tank.spot_at(world.position))
+spec fn daylight_at(now: Int, world: World) -> Surroundings {
+  world.tank.by_day(tank.spot_at(world.position), Season.all[now / (6 * 24 * 60) % 4])
 }
 
 spec fn surroundings_at(now: Int, world: World) -> Surroundings {
   is_lamp_on = 5 * 60 <= now % (24 * 60) < 23 * 60
-  day = daylight_in(world)
+  day = daylight_at(now, world)
   if is_lamp_on or day.light < 5 { day } else { Surroundings { ..day, light: 5 } }
 }
 
@@ -234,14 +239,15 @@ fn choose_what_to_do(edit world: World) {
 
 pub fn favorite_spot(world: World) -> Spot {
   spec worn = world.wardrobe.worn()
+  spec best = habits.appeal(worn, world.tank, result, world.season())
   claim every spot: Spot {
-    habits.appeal(worn, world.tank, spot) <= habits.appeal(worn, world.tank, result)
+    habits.appeal(worn, world.tank, spot, world.season()) <= best
   }
 
   claim result == world.spot()
-    or habits.appeal(worn, world.tank, result) > habits.appeal(worn, world.tank, world.spot())
+    or best > habits.appeal(worn, world.tank, world.spot(), world.season())
 
-  habits.favorite_spot(world.wardrobe.worn(), world.tank, world.spot())
+  habits.favorite_spot(world.wardrobe.worn(), world.tank, world.spot(), world.season())
 }
 
 // The dark hides her anywhere, so she wanders somewhere new every three hours.

@@ -1,6 +1,6 @@
 import json
 import ./headline
-import ./helpers { finish_molt, ids, run_hours, wearing }
+import ./helpers { finish_molt, ids, new_in_summer, run_hours, time, wearing }
 import ./hooks { Hook }
 import ./news { News }
 import ./piece { Place }
@@ -11,14 +11,14 @@ import ./world { read_save }
 fn all_news(world: World) -> List<News> { world.diary.map(entry => entry.news) }
 
 test "she walks to the spot that suits her outfit, and the diary says so once" {
-  var world = World(1)
+  var world = new_in_summer()
   run_hours(edit world, 3)
   expect world.position == middle_of(1) and world.activity == :resting
   expect all_news(world) == [:moved_in, :settled(:meadow)]
 }
 
 test "she fetches a clipping from across the tank, and comes back wearing it" {
-  var world = World(1)
+  var world = new_in_summer()
   expect world.offer(:tube, 1200) == 2
   run_hours(edit world, 2)
   expect world.activity == :inspecting(2) and world.around().scenery == :grotto
@@ -169,10 +169,10 @@ test "her passengers grow by the spot where she stands, and not by her favorite"
 
 test "she trims the piece that she likes least where she stands" {
   // The fire sponge scores lowest in the meadow, and the tube sponge on the reef. In the meadow the
-  // tube sponge fades by a point.
+  // tube sponge fades by a point, and it's spring, so the fire sponge does in both.
   wardrobe =
     wearing([(:fire, :left_hip, 100), (:tube, :right_hip, 100), (:breadcrumb, :crown, 100)])
-  for (spot, sizes) in [(1, [88, 99, 100]), (3, [100, 88, 100])] {
+  for (spot, sizes) in [(1, [87, 99, 100]), (3, [99, 88, 100])] {
     var world = World { seed: 1, now: 8 * 60 + 55, wardrobe, position: middle_of(spot) }
     expect favorite_spot(world) == 3
     step(edit world)

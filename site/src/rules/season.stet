@@ -27,6 +27,10 @@ pub fn at(now: Minute) -> Season {
 
 pub fn Season.next(self) -> Season { Season.all[(Int(self) + 1) % Season.all.size] }
 
+pub fn Season.favors(self, species: Species) -> Bool { species.tint == @in_season }
+
+pub fn Season.shuns(self, species: Species) -> Bool { species.tint == @out_of_season }
+
 pub fn minutes_into(now: Minute) -> Int { now % length }
 
 pub fn minutes_left(now: Minute) -> Int { length - minutes_into(now) }

@@ -1,5 +1,6 @@
 // The tank as the player has arranged it, and the surroundings that this makes in each spot.
 import json { Json }
+import ./season { Season }
 import ./species { Percent, Tint }
 
 pub const width = 1200
@@ -30,7 +31,13 @@ pub table Scenery | label: Str      | tint: Tint?   | light: Percent | flow: Per
 
 pub Scenery is Json
 
-pub data Surroundings { scenery: Scenery, light: Percent, current: Percent, danger: Percent }
+pub data Surroundings {
+  scenery: Scenery,
+  light: Percent,
+  current: Percent,
+  danger: Percent,
+  season: Season,
+}
 
 pub data Tank {
   scenery: List<Scenery> = [:kelp, :meadow, :sand, :reef, :grotto],
@@ -54,17 +61,17 @@ pub fn spot_at(position: Position) -> Spot {
 }
 
 // The surroundings while the lamp is on.
-pub fn Tank.by_day(self, spot: Spot) -> Surroundings {
-  claim result.scenery == @scenery[spot]
+pub fn Tank.by_day(self, spot: Spot, season: Season) -> Surroundings {
+  claim result.scenery == @scenery[spot] and result.season == season
 
   scenery = @scenery[spot]
   danger = if @has_pufferfish { scenery.exposure } else { scenery.exposure / 4 }
-  Surroundings { scenery, light: @light_at(spot), current: @current_at(spot), danger }
+  Surroundings { scenery, light: @light_at(spot), current: @current_at(spot), danger, season }
 }
 
 // There's only a glimmer at night, and never more than the spot gets by day.
-pub fn Tank.by_night(self, spot: Spot) -> Surroundings {
-  day = @by_day(spot)
+pub fn Tank.by_night(self, spot: Spot, season: Season) -> Surroundings {
+  day = @by_day(spot, season)
   Surroundings { ..day, light: min(day.light, 5) }
 }
 
@@ -75,7 +82,7 @@ fn Tank.light_at(self, spot: Spot) -> Percent {
 }
 
 // The current is slowed by all the scenery between the pump and the spot.
-fn Tank.current_at(self, spot: Spot) -> Percent {
+pub fn Tank.current_at(self, spot: Spot) -> Percent {
   upstream = match @pump_side {
     :left => @scenery[..spot].map(scenery => scenery.flow)
     :right => @scenery[spot + 1..].map(scenery => scenery.flow).reversed()

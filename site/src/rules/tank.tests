@@ -1,7 +1,9 @@
-fn lights(tank: Tank) -> List<Int> { List.filled_by(spot_count, spot => tank.by_day(spot).light) }
+fn lights(tank: Tank) -> List<Int> {
+  List.filled_by(spot_count, spot => tank.by_day(spot, :spring).light)
+}
 
 fn currents(tank: Tank) -> List<Int> {
-  List.filled_by(spot_count, spot => tank.by_day(spot).current)
+  List.filled_by(spot_count, spot => tank.by_day(spot, :spring).current)
 }
 
 test "light fades away from the lamp, and scenery shades the floor" {
@@ -16,9 +18,9 @@ test "scenery slows the current for the spots behind it" {
 }
 
 test "the pufferfish makes open ground the most dangerous" {
-  expect Tank {}.by_day(2).danger == 25
-  expect Tank { has_pufferfish: true }.by_day(2).danger == 100
-  expect Tank { has_pufferfish: true }.by_day(4).danger == 40
+  expect Tank {}.by_day(2, :spring).danger == 25
+  expect Tank { has_pufferfish: true }.by_day(2, :spring).danger == 100
+  expect Tank { has_pufferfish: true }.by_day(4, :spring).danger == 40
 }
 
 test "the strips at the ends belong to the nearest spots" {
@@ -30,5 +32,6 @@ test "a spot's middle is in that spot" (spot: Spot) { expect spot_at(middle_of(s
 test "a spot that the lamp hardly reaches gets no brighter when the lamp goes out" {
   dim = Tank { brightness: 20 }
   expect lights(dim) == [11, 19, 15, 9, 2]
-  expect List.filled_by(spot_count, spot => Int(dim.by_night(spot).light)) == [5, 5, 5, 5, 2]
+  expect List.filled_by(spot_count, spot => Int(dim.by_night(spot, :spring).light))
+    == [5, 5, 5, 5, 2]
 }

@@ -1,7 +1,8 @@
 // How she ranks pieces: by cover and protection, less burden, in her present surroundings.
 import ./piece { Growth, Piece }
+import ./season { Season }
 import ./species { Species }
-import ./tank { Spot, Surroundings, Tank }
+import ./tank { Scenery, Spot, Surroundings, Tank }
 
 pub data Appraisal { cover: Int, protection: Int, burden: Int }
 
@@ -15,9 +16,15 @@ pub fn appraise(species: Species, size: Growth, around: Surroundings) -> Apprais
   }
 }
 
-// Cover counts for most where it matches the scenery, and where there's light to be seen by.
+// Cover counts for most if it matches the scenery or is in season, and where there's light to be
+// seen by.
 fn cover(species: Species, size: Growth, around: Surroundings) -> Int {
-  blend = if around.scenery.tint == species.tint { 100 } else { 45 }
+  blend = if around.scenery.tint == species.tint or around.season.favors(species) {
+    100
+  } else {
+    45
+  }
+
   visibility = 50 + around.light / 2
   species.spread * presence(size) * blend * visibility / 100_000
 }
@@ -61,7 +68,34 @@ pub proof fn surroundings_matter(species: Species, size: Growth, a: Surroundings
 }
 
 // However the tank is arranged, cover never counts for more at night than by day.
-pub proof fn dark_never_adds_cover(species: Species, size: Growth, tank: Tank, spot: Spot) {
-  claim appraise(species, size, tank.by_night(spot)).cover
-    <= appraise(species, size, tank.by_day(spot)).cover
+pub proof fn dark_never_adds_cover(
+  species: Species,
+  size: Growth,
+  tank: Tank,
+  spot: Spot,
+  season: Season,
+) {
+  claim appraise(species, size, tank.by_night(spot, season)).cover
+    <= appraise(species, size, tank.by_day(spot, season)).cover
+}
+
+// In its season, a piece has the cover everywhere that matching scenery gives it in any season.
+// The season changes no other figure.
+pub proof fn seasons_matter(
+  species: Species,
+  size: Growth,
+  around: Surroundings,
+  matching: Scenery,
+  other: Season,
+) {
+  spec appraisal = appraise(species, size, around)
+  spec at_another_time = appraise(species, size, Surroundings { ..around, season: other })
+  claim if around.season.in_season == species.tint and matching.tint == species.tint {
+    appraisal
+      == appraise(species, size, Surroundings { ..around, scenery: matching, season: other })
+  }
+
+  claim if around.season.in_season != species.tint and other.in_season != species.tint {
+    appraisal == at_another_time
+  }
 }

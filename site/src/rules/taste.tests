@@ -1,6 +1,14 @@
-import ./helpers { ids, wearing }
+import ./helpers { ids, time, wearing }
+import ./tank { middle_of }
+import ./world { World }
 
-const meadow = Surroundings { scenery: :meadow, light: 80, current: 50, danger: 20 }
+const meadow = Surroundings {
+  scenery: :meadow,
+  light: 80,
+  current: 50,
+  danger: 20,
+  season: :winter,
+}
 
 test "an appraisal, worked out by hand" {
   // Cover is 5 × 70 × 0.9 / 10, protection is 5 × 70 × 0.2 / 10, and burden is 6 for the weight
@@ -27,6 +35,17 @@ test "in a tie she prefers the older piece" {
 }
 
 test "kelp in a dark, strong current is more trouble than it's worth" {
-  rapids = Surroundings { scenery: :sand, light: 10, current: 100, danger: 25 }
+  rapids = Surroundings { scenery: :sand, light: 10, current: 100, danger: 25, season: :winter }
   expect appraise(:kelp, 100, rapids).score() == 22 - 43
+}
+
+fn cover_at_noon(species: Species, spot: Spot, day: Int) -> Int {
+  world = World { seed: 1, now: time(day, 12, 0), position: middle_of(spot) }
+  appraise(species, 100, world.around()).cover
+}
+
+test "a piece that's in season has full cover on the open sand, and no more against its own color" {
+  expect [1, 7].map(day => cover_at_noon(:lettuce, 2, day)) == [68, 30]
+  expect [1, 7].map(day => cover_at_noon(:kelp, 2, day)) == [34, 76]
+  expect [1, 7].map(day => cover_at_noon(:lettuce, 1, day)) == [73, 73]
 }

@@ -109,10 +109,10 @@ pub fn World.season(self) -> Season { season.at(@now) }
 
 // Her present surroundings.
 pub fn World.around(self) -> Surroundings {
-  if clock.is_daytime(@now) { @daylight() } else { @tank.by_night(@spot()) }
+  if clock.is_daytime(@now) { @daylight() } else { @tank.by_night(@spot(), @season()) }
 }
 
-pub fn World.daylight(self) -> Surroundings { @tank.by_day(@spot()) }
+pub fn World.daylight(self) -> Surroundings { @tank.by_day(@spot(), @season()) }
 
 pub fn World.is_molting(self) -> Bool { @activity is :molting | :picking_over }
 
