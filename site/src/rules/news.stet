@@ -19,6 +19,7 @@ pub type News =
   | carried_over(PieceId)
   | hardened(kept: Int, left: Int)
   | new_season(Season)
+  | drifted_in(PieceId)
 
 pub News is Json
 
@@ -40,6 +41,7 @@ pub fn News.sentence(self, pieces: [Piece]) -> Text {
     :hardened(kept, left) =>
       "Her new shell has set. She kept {kept.with_noun("piece", "pieces")}, and left {left} behind."
     :new_season(it) => "{it.label} has come. It’s the season for {it.in_season.name}, and {it.out_of_season.name} is out."
+    :drifted_in(id) => "A wild clipping has drifted in: {introduce(id, pieces)}."
   }
 }
 

@@ -29,6 +29,7 @@ fn has_come_about(news: News, before: World, after: World) -> Bool {
     :hardened(kept, left) => kept == now.count(piece => piece.is_worn())
       and left == was.count(piece => piece.place is :old_shell(_))
     :new_season(it) => after.season() == it and before.season() != it
+    :drifted_in(id) => id >= was.size and now[id].place is :sand(_)
   }
 }
 
@@ -39,6 +40,7 @@ fn is_about(news: News, piece: Piece) -> Bool {
       | :no_room(id)
       | :budded(id)
       | :withered(id)
+      | :drifted_in(id)
       | :carried_over(id) => id == piece.id
     :swapped(a, b) | :overgrew(a, b) => a == piece.id or b == piece.id
     :molted => piece.place is :old_shell(_)

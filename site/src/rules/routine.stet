@@ -74,12 +74,15 @@ pub fn step(edit world: World) {
       == (world.wardrobe.molts - old world.wardrobe.molts) * 3 * 24 * 60
   }
 
-  // At night and through a molt, no piece is born, and none changes size.
+  // At night and through a molt, no piece changes size, and none is born but a wild clipping.
   claim if old world.is_molting() or not clock.is_daytime(world.now) {
-    world.wardrobe.pieces.size == old world.wardrobe.pieces.size
-      and every i, piece in old world.wardrobe.pieces {
-        world.wardrobe.pieces[i].size == piece.size
+    every i, piece in world.wardrobe.pieces {
+      if i < old world.wardrobe.pieces.size {
+        piece.size == old world.wardrobe.pieces[i].size
+      } else {
+        piece.origin.parent is none and season.is_time_for_wild_clipping(world.now)
       }
+    }
   }
 
   // Whatever she ranks, she ranks in her present surroundings. Her passengers grow, and get their
@@ -199,8 +202,23 @@ fn pass_hour(edit world: World) {
   }
 }
 
+// A season is noted as it begins, and brings its wild clipping that morning unless the sand is
+// full.
 fn follow_calendar(edit world: World) {
+  spec before = old world.wardrobe.pieces
+  spec is_due = season.is_time_for_wild_clipping(old world.now)
+  claim if is_due and old world.wardrobe.on_sand().size < 6 {
+    world.wardrobe.pieces.size == before.size + 1
+      and world.wardrobe.pieces[before.size].origin.species == world.season().wild_clipping
+      and world.wardrobe.pieces[before.size].place == :sand(600)
+  } else {
+    identical(world.wardrobe, old world.wardrobe)
+  }
+
   if season.minutes_into(world.now) == 0 { world.note(:new_season(world.season())) }
+  if not season.is_time_for_wild_clipping(world.now) { return }
+  id = world.offer(world.season().wild_clipping, tank.width / 2) else return
+  world.note(:drifted_in(id))
 }
 
 fn begin(edit world: World, activity: Activity, minutes: Int) {

@@ -135,7 +135,8 @@ pub fn World.offer(edit self, species: Species, position: Position) -> PieceId? 
     @wardrobe.pieces.size == id + 1
       and @wardrobe.pieces[..id] == old @wardrobe.pieces
       and @wardrobe.pieces[id].origin.species == species
-      and @wardrobe.pieces[id].place is :sand(_)
+      and @wardrobe.pieces[id].origin.parent is none
+      and @wardrobe.pieces[id].place == :sand(position.clamp(70, 1130))
   } else {
     identical(self, old self)
   }

@@ -1,4 +1,5 @@
-import ./helpers { finish_molt, ids }
+import ./helpers { finish_molt, ids, time }
+import ./routine
 
 // A save from the middle of her first molt, with a piece on each shell and one on the sand.
 const mid_molt: Str = embed "samples/mid_molt.json"
@@ -19,6 +20,14 @@ test "an older save opens in autumn, with all that it had" {
   expect ids(world.wardrobe.worn()) == [0, 2, 3, 4, 5, 7, 9, 10, 11]
   expect ids(world.wardrobe.on_sand()) == [12, 13]
   expect (world.album.molts.size, world.album.awards.size, world.diary.size) == (4, 4, 43)
+}
+
+test "an older save from day 15 gets its first wild clipping on day 19" {
+  var world = read_save(day_15) else panic("it's a good save")
+  while world.now < time(20, 0, 0) { routine.step(edit world) }
+  clippings = world.wardrobe.pieces[14..].filter(piece => piece.origin.parent is none)
+  expect clippings.map(piece => (piece.origin.species, Int(piece.origin.born)))
+    == [(Species.wrack, time(19, 6, 0))]
 }
 
 test "a save is refused if it's edited to break a rule" {
