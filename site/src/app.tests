@@ -25,6 +25,30 @@ test "she walks from the open sand to the reef" {
   expect caption(tab) == "She has settled in the red reef for the day."
 }
 
+fn distance(a: TestColor, b: TestColor) -> Int {
+  (Int(a.r) - b.r).abs() + (Int(a.g) - b.g).abs() + (Int(a.b) - b.b).abs()
+}
+
+test "the water is a plainly different color in each season, by day and by night" {
+  set_time_limit(2m)
+  (hour, least) = each((12, 60), (0, 30))
+  var seen = List<TestColor>()
+  for day in [2, 8, 14, 20] {
+    tab = open_saved(World {
+      seed: 1,
+      now: rules.time(day, hour, 0),
+      next_molt: rules.time(22, 9, 0),
+    })
+
+    tab.set_reduced_motion(true)
+    wait(200ms)
+    color = tank_color(tab, 620.0, 200.0)
+    expect seen.all(other => distance(color, other) > least)
+    seen.push(color)
+    tab.close()
+  }
+}
+
 fn kelp_colors(tab: BrowserTab) -> List<TestColor> {
   List.filled_by(8, i => tank_color(tab, 60.0 + 25.0 * F64(i), 260.0))
 }

@@ -25,7 +25,7 @@ pub view Aquarium() {
       width="1200"
       height="600"
       role="img"
-      aria-label="The tank"
+      aria-label="The tank in {game.world.season().name}"
       on.mount={await animate(element)}
     ></canvas>
     <div

@@ -4,9 +4,11 @@
   gap: 8px;
 }
 
+/* It's as wide as its longest forecast, so that the page doesn't jump as the hours pass. */
 .when {
   display: grid;
   justify-items: end;
+  min-width: 10rem;
   margin-right: 4px;
   font-variant-numeric: tabular-nums;
   line-height: 1.25;
@@ -38,6 +40,7 @@
   .when {
     align-self: start;
     justify-items: start;
+    min-width: 0;
     margin-right: 0;
   }
 

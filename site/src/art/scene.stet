@@ -12,6 +12,7 @@ import ./pufferfish { Pufferfish }
 import ./puppet { Puppet }
 import ./scenery
 import ./water
+import ./weather
 
 // What the picture has to remember from one frame to the next.
 pub type Scene {
@@ -29,7 +30,7 @@ pub fn Scene.new(world: World) -> Scene {
   Scene { ambience: Ambience(world), puppet: Puppet(world) }
 }
 
-// Moves what's only for show: the swaying, the rays, the bubbles and the specks.
+// Moves what's only for show: the swaying, the rays, the bubbles, the specks and the weather.
 pub fn Scene.ripple(edit self, world: World, seconds: F64) {
   @seconds += seconds
   @drift += 160.0 * flow_at(world.tank, 2) * seconds
@@ -47,7 +48,8 @@ pub fn Scene.follow(edit self, world: World, seconds: F64, pace: F64) {
 
 pub fn Scene.draw(self, pen: Pen, world: World) {
   (lamp_x, glow) = (@ambience.lamp_x, @ambience.glow)
-  water.draw_backdrop(pen)
+  water.draw_backdrop(pen, weather.water_colors(world.season()))
+  weather.draw(pen, world.season(), @drift, @seconds)
   @draw_scenery(pen, world)
   water.draw_foreground(pen)
   water.draw_pump(pen, world.tank.pump_side, F64(world.tank.pump_power) / 100.0, @seconds)

@@ -10,8 +10,8 @@ pub const height = 600.0
 // Where the sand meets the back of the tank.
 pub const horizon = 492.0
 
-pub fn draw_backdrop(pen: Pen) {
-  fill_with_gradient(pen, Point {}, at(0.0, horizon), ["#2596a8", "#166f88", "#125570"])
+pub fn draw_backdrop(pen: Pen, colors: [Text]) {
+  fill_with_gradient(pen, Point {}, at(0.0, horizon), colors)
   pen.fill_rect(0, 0, width, height)
   draw_ridge(pen, 330.0, 60.0, 1.0, "rgb(14 70 98 / 0.35)")
   draw_ridge(pen, 420.0, 34.0, 4.0, "rgb(12 60 86 / 0.5)")
