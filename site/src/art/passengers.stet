@@ -39,7 +39,7 @@ fn anchor_of(piece: Piece, world: World) -> Anchor {
     :sand(x) if world.activity == :inspecting(piece.id) =>
       :claw(if x < world.position { -1.0 } else { 1.0 })
     :sand(x) => :sand(F64(x))
-    :gone(_) => :adrift
+    :jar | :gone(_) => :adrift
   }
 }
 
@@ -68,7 +68,9 @@ fn carried(mount: Mount, center: Point, scale: F64) -> Mount {
 pub fn Passengers.follow(edit self, world: World, wearer: Puppet, shell: Husk, seconds: F64) {
   worn = world.wardrobe.worn()
   for piece in world.wardrobe.pieces {
-    if piece.is_alive() and not @figures.has(piece.id) { @figures[piece.id] = first_figure(piece) }
+    if piece.is_in_tank() and not @figures.has(piece.id) {
+      @figures[piece.id] = first_figure(piece)
+    }
   }
 
   // Another tab's save may have fewer pieces than these figures were made for.
@@ -98,7 +100,7 @@ fn first_figure(piece: Piece) -> Figure {
     :sand(x) => Figure { sprig, anchor: :adrift, root: at(F64(x), surface_y) }
     :hook(hook) => Figure { sprig, anchor: :hook(hook), root: Point {} }
     :old_shell(hook) => Figure { sprig, anchor: :husk(hook), root: Point {} }
-    :gone(_) => panic("only living pieces are given figures")
+    :jar | :gone(_) => panic("only pieces in the tank are given figures")
   }
 }
 

@@ -2,15 +2,22 @@
 import json { Json }
 import ./clock { Minute }
 import ./look { Look }
-import ./piece { Piece }
+import ./piece { Piece, PieceId }
 import ./rosettes { Rosette }
 
 // The album keeps this many of her first molts, and as many of her latest. Those in between are
 // dropped, so that the save stays small.
 const molts_kept = 30
 
-// `after` is none until she has finished picking over her old shell.
-pub data MoltPage { key number: Int, at: Minute, before: Look, after: Look? = none }
+// `after` is none until she has finished picking over her old shell. `saved` has the pieces that
+// went from that shell to the nursery.
+pub data MoltPage {
+  key number: Int,
+  at: Minute,
+  before: Look,
+  after: Look? = none,
+  saved: List<PieceId> = [],
+}
 
 pub data Award { rosette: Rosette, at: Minute, look: Look }
 
@@ -33,8 +40,10 @@ pub fn Album.begin_molt(edit self, number: Int, now: Minute, look: Look) {
   @molts.push(MoltPage { number, at: now, before: look })
 }
 
-pub fn Album.finish_molt(edit self, look: Look) {
-  if not @molts.is_empty() { @molts[@molts.size - 1].after = look }
+pub fn Album.finish_molt(edit self, look: Look, saved: [PieceId]) {
+  if @molts.is_empty() { return }
+  @molts[@molts.size - 1].after = look
+  @molts[@molts.size - 1].saved = saved
 }
 
 // The line that stands in for any molts that are missing just before a page.
@@ -63,8 +72,12 @@ pub fn MoltPage.carried_over(self) -> List<Piece> {
   @before.pieces.filter(piece => @has_kept(piece))
 }
 
+pub fn MoltPage.saved_in_nursery(self) -> List<Piece> {
+  @before.pieces.filter(piece => @saved.has(piece.id))
+}
+
 pub fn MoltPage.left_behind(self) -> List<Piece> {
-  @before.pieces.filter(piece => not @has_kept(piece))
+  @before.pieces.filter(piece => not @has_kept(piece) and not @saved.has(piece.id))
 }
 
 fn MoltPage.has_kept(self, piece: Piece) -> Bool {

@@ -14,6 +14,7 @@ table fate_text(fate: Fate) -> Str {
   :withered      => "withered"
   :overgrown     => "smothered by a neighbor"
   :left_on_shell => "left on an old shell"
+  :released      => "released"
 }
 
 pub fn whereabouts(piece: Piece) -> Text {
@@ -21,6 +22,7 @@ pub fn whereabouts(piece: Piece) -> Text {
     :hook(hook) => "on her {hook.label}"
     :sand(_) => "waiting on the sand"
     :old_shell(_) => "on her old shell"
+    :jar => "in the nursery"
     :gone(fate) => fate_text(fate)
   }
 }

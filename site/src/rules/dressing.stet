@@ -40,7 +40,7 @@ pub fn try_on(
   claim if result is :swapped_for(loser) {
     given_up = old wardrobe.pieces[loser]
     is_worth_trading(old wardrobe, given_up, offered, around)
-      and wardrobe.pieces[loser] == Piece { ..given_up, place: :gone(:replaced) }
+      and wardrobe.pieces[loser] == Piece { ..given_up, place: given_up.place_after(:replaced) }
       and every other in old wardrobe.pieces {
         if is_worth_trading(old wardrobe, other, offered, around) {
           score(given_up, around) <= score(other, around)
@@ -51,7 +51,7 @@ pub fn try_on(
   claim if result is :fastened | :swapped_for(_) {
     is_put_on(wardrobe, offered, daylight)
   } else {
-    wardrobe.pieces[id] == Piece { ..offered, place: :gone(:declined) }
+    wardrobe.pieces[id] == Piece { ..offered, place: offered.place_after(:declined) }
   }
 
   claim wardrobe.pieces.size == old wardrobe.pieces.size and wardrobe.has_shell_of(old wardrobe)

@@ -40,16 +40,17 @@ pub fn pass_hour(
   happenings
 }
 
-// A worn piece may have changed size, withered or been smothered, but hasn't moved. Nothing has
-// happened to any other piece.
+// A worn piece may have changed size, withered or been smothered, or been saved from that by its
+// ribbon, but hasn't otherwise moved. Nothing has happened to any other piece.
 pub spec fn has_only_grown(wardrobe: Wardrobe, earlier: Wardrobe) -> Bool {
   wardrobe.keeps_record_of(earlier)
     and wardrobe.has_shell_of(earlier)
+    and wardrobe.has_ribbons_of(earlier)
     and every i, was in earlier.pieces {
       piece = wardrobe.pieces[i]
       if was.is_worn() {
         piece.molts_survived == was.molts_survived
-          and (piece.place == was.place or piece.place is :gone(:withered | :overgrown))
+          and (piece.place == was.place or piece.place is :jar | :gone(:withered | :overgrown))
       } else {
         piece == was
       }

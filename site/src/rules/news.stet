@@ -1,7 +1,7 @@
 // The things that happen to her and her passengers, which the diary records.
 import json { Json }
 import ./hooks { Hook }
-import ./piece { Piece, PieceId }
+import ./piece { Fate, Piece, PieceId }
 import ./season { Season }
 import ./tank { Scenery }
 
@@ -20,6 +20,8 @@ pub type News =
   | hardened(kept: Int, left: Int)
   | new_season(Season)
   | drifted_in(PieceId)
+  | saved_from(PieceId, Fate)
+  | hardened_and_saved(kept: Int, left: Int, saved: Int)
 
 pub News is Json
 
@@ -42,6 +44,31 @@ pub fn News.sentence(self, pieces: [Piece]) -> Text {
       "Her new shell has set. She kept {kept.with_noun("piece", "pieces")}, and left {left} behind."
     :new_season(it) => "{it.label} has come. It’s the season for {it.in_season.name}, and {it.out_of_season.name} is out."
     :drifted_in(id) => "A wild clipping has drifted in: {introduce(id, pieces)}."
+    :saved_from(id, fate) => "{introduce(id, pieces)} {close_call(fate)}, and went to the nursery."
+    :hardened_and_saved(kept, left, saved) =>
+      "Her new shell has set. She kept {kept.with_noun("piece", "pieces")}, "
+        + "{saved} went to the nursery, and she left {left} behind."
+  }
+}
+
+table close_call(fate: Fate) -> Str {
+  :declined      => "was turned down"
+  :replaced      => "was traded"
+  :withered      => "was about to wither"
+  :overgrown     => "was about to be smothered"
+  :left_on_shell => "was still on her old shell"
+  :released      => "was about to be released"
+}
+
+// What the diary says of something that has just happened, given that a ribbon may have saved the
+// piece that it would have lost.
+pub fn News.allowing_for_ribbons(self, pieces: [Piece]) -> List<News> {
+  match self {
+    :not_worth_it(id) | :no_room(id) if pieces[id].has_ribbon => [self, :saved_from(id, :declined)]
+    :swapped(_, id) if pieces[id].has_ribbon => [self, :saved_from(id, :replaced)]
+    :overgrew(bud, id) if pieces[id].has_ribbon => [:budded(bud), :saved_from(id, :overgrown)]
+    :withered(id) if pieces[id].has_ribbon => [:saved_from(id, :withered)]
+    else => [self]
   }
 }
 

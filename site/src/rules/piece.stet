@@ -24,9 +24,9 @@ pub data Origin {
 }
 
 // How a piece's story ended.
-pub type Fate = declined | replaced | withered | overgrown | left_on_shell
+pub type Fate = declined | replaced | withered | overgrown | left_on_shell | released
 
-pub type Place = hook(Hook) | sand(Position) | old_shell(Hook) | gone(Fate)
+pub type Place = hook(Hook) | sand(Position) | old_shell(Hook) | jar | gone(Fate)
 
 pub data Piece {
   key id: PieceId,
@@ -34,6 +34,7 @@ pub data Piece {
   place: Place,
   size: Growth,
   molts_survived: Int = 0,
+  has_ribbon: Bool = false,
 }
 
 pub Origin is Json
@@ -66,6 +67,13 @@ pub fn Piece.age(self, now: Minute) -> Int {
 pub fn Piece.is_worn(self) -> Bool { @place is :hook(_) }
 
 pub fn Piece.is_alive(self) -> Bool { @place is not :gone(_) }
+
+pub fn Piece.is_in_tank(self) -> Bool { @place is not :jar | :gone(_) }
+
+// Where it goes when it meets this fate. A ribbon sends it to the nursery instead.
+pub fn Piece.place_after(self, fate: Fate) -> Place {
+  if @has_ribbon { :jar } else { :gone(fate) }
+}
 
 // Whether it's lying where she could pick it up.
 pub fn Piece.is_loose(self) -> Bool { @place is :sand(_) | :old_shell(_) }

@@ -1,6 +1,6 @@
 // One crab's game, as the page holds it. The page can read the world but can't write it, so every
 // move has to be one of these methods, and has to keep the claims below.
-import ./piece { PieceId }
+import ./piece { Piece, PieceId }
 import ./routine
 import ./schedule { is_on_schedule }
 import ./species { Species }
@@ -13,14 +13,31 @@ pub type Playthrough { pub readonly world: World }
   claim every method {
     if is_on_schedule(old @world) { is_on_schedule(@world) }
   }
-  // Only her own routine moves her or the clock, or changes a piece or what she can carry.
+  // Only her own routine moves her or the clock, or changes what she can carry.
   claim every method except [step, skip_to_molt] {
     @world.now == old @world.now
       and @world.position == old @world.position
       and @world.activity == old @world.activity
       and @world.next_molt == old @world.next_molt
       and @world.wardrobe.has_shell_of(old @world.wardrobe)
-      and @world.wardrobe.pieces[..old @world.wardrobe.pieces.size] == old @world.wardrobe.pieces
+  }
+  // Only her routine changes a piece, but for tying its ribbon or taking it from its jar.
+  claim every method except [step, skip_to_molt] {
+    every i, was in old @world.wardrobe.pieces {
+      piece = @world.wardrobe.pieces[i]
+      piece == Piece { ..was, has_ribbon: piece.has_ribbon, place: piece.place }
+        and (piece.place == was.place or was.place == :jar)
+    }
+  }
+  // Only the player ties or unties a ribbon.
+  claim every method except [tie_ribbon, untie_ribbon, release] {
+    @world.wardrobe.has_ribbons_of(old @world.wardrobe)
+  }
+  // A piece with a ribbon is never lost, unless the player releases it.
+  claim every method except [release] {
+    every i, was in old @world.wardrobe.pieces {
+      if was.has_ribbon { @world.wardrobe.pieces[i].place is not :gone(_) }
+    }
   }
 
 pub fn Playthrough.new(take world: World) -> Playthrough {
@@ -39,3 +56,9 @@ pub fn Playthrough.offer(edit self, species: Species, position: Position) -> Pie
 }
 
 pub fn Playthrough.arrange(edit self, tank: Tank) { @world.tank = tank }
+
+pub fn Playthrough.tie_ribbon(edit self, id: PieceId) -> Bool { @world.wardrobe.tie_ribbon(id) }
+
+pub fn Playthrough.untie_ribbon(edit self, id: PieceId) { @world.wardrobe.untie_ribbon(id) }
+
+pub fn Playthrough.release(edit self, id: PieceId) { @world.wardrobe.release(id) }

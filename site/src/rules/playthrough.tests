@@ -5,7 +5,7 @@ import ./headline
 import ./helpers { ids }
 import ./look { Look }
 import ./news { News }
-import ./piece { Piece }
+import ./piece { Fate, Piece }
 import ./tank { middle_of }
 import ./taste
 
@@ -16,10 +16,10 @@ fn has_come_about(news: News, before: World, after: World) -> Bool {
     :moved_in => false
     :fastened(id, hook) => was[id].place is :sand(_) and now[id].place == :hook(hook)
     :swapped(id, loser) =>
-      was[id].place is :sand(_) and now[id].is_worn() and now[loser].place == :gone(:replaced)
+      was[id].place is :sand(_) and now[id].is_worn() and is_given_up(now[loser], :replaced)
     :not_worth_it(id) =>
-      now[id].place == :gone(:declined) and taste.score(now[id], after.around()) <= 0
-    :no_room(id) => now[id].place == :gone(:declined) and taste.score(now[id], after.around()) > 0
+      is_given_up(now[id], :declined) and taste.score(now[id], after.around()) <= 0
+    :no_room(id) => is_given_up(now[id], :declined) and taste.score(now[id], after.around()) > 0
     :budded(id) => id >= was.size
     :overgrew(id, loser) => id >= was.size and now[loser].place == :gone(:overgrown)
     :withered(id) => was[id].is_worn() and now[id].place == :gone(:withered)
@@ -30,10 +30,24 @@ fn has_come_about(news: News, before: World, after: World) -> Bool {
       and left == was.count(piece => piece.place is :old_shell(_))
     :new_season(it) => after.season() == it and before.season() != it
     :drifted_in(id) => id >= was.size and now[id].place is :sand(_)
+    :saved_from(id, fate) => now[id].place == :jar and match was[id].place {
+      :sand(_) => fate == :declined
+      :hook(_) => fate is :replaced | :withered | :overgrown
+      :old_shell(_) => fate == :left_on_shell
+      else => false
+    }
+    :hardened_and_saved(kept, left, saved) => kept == now.count(piece => piece.is_worn())
+      and left == was.count(piece => piece.place is :old_shell(_) and not piece.has_ribbon)
+      and saved == was.count(piece => piece.place is :old_shell(_) and piece.has_ribbon)
   }
 }
 
+fn is_given_up(piece: Piece, fate: Fate) -> Bool {
+  piece.place == if piece.has_ribbon { :jar } else { :gone(fate) }
+}
+
 fn is_about(news: News, piece: Piece) -> Bool {
+  if piece.place == :jar { return news is :saved_from(id, _) and id == piece.id }
   match news {
     :fastened(id, _)
       | :not_worth_it(id)
@@ -44,8 +58,8 @@ fn is_about(news: News, piece: Piece) -> Bool {
       | :carried_over(id) => id == piece.id
     :swapped(a, b) | :overgrew(a, b) => a == piece.id or b == piece.id
     :molted => piece.place is :old_shell(_)
-    :hardened(_, _) => piece.place == :gone(:left_on_shell)
-    :moved_in | :settled(_) | :new_season(_) => false
+    :hardened(_, _) | :hardened_and_saved(_, _, _) => piece.place == :gone(:left_on_shell)
+    :moved_in | :settled(_) | :new_season(_) | :saved_from(_, _) => false
   }
 }
 
@@ -72,7 +86,9 @@ fn check_album(before: World, after: World) {
   }
 
   expect ids(page.carried_over()) == ids(after.wardrobe.worn())
-  expect ids(page.left_behind()) == ids(before.wardrobe.on_old_shell())
+  unwanted = before.wardrobe.on_old_shell()
+  expect ids(page.left_behind()) == ids(unwanted.filter(piece => not piece.has_ribbon))
+  expect ids(page.saved_in_nursery()) == ids(unwanted.filter(piece => piece.has_ribbon))
 }
 
 // The caption names the scenery that she's in, or what she has just walked toward.
@@ -103,13 +119,26 @@ fn goal_named_in(caption: Str, world: World) -> Position? {
   none
 }
 
-// Every few hours the player offers a clipping, and about once a day rearranges the whole tank.
+// Every few hours the player offers a clipping or moves a ribbon, and about once a day rearranges
+// the whole tank.
 fn meddle(edit game: Playthrough, edit rng: Rng) {
   if rng.below(40) == 0 {
     _ = game.offer(Species.all[rng.below(Species.all.size)], rng.below(1201))
   }
 
   if rng.below(300) == 0 { rearrange(edit game, edit rng) }
+  if rng.below(30) == 0 { use_ribbon(edit game, edit rng) }
+}
+
+fn use_ribbon(edit game: Playthrough, edit rng: Rng) {
+  piece = rng.choice(game.world.wardrobe.pieces.filter(piece => piece.is_alive())) else return
+  if not piece.has_ribbon {
+    _ = game.tie_ribbon(piece.id)
+  } else if piece.place == :jar {
+    game.release(piece.id)
+  } else {
+    game.untie_ribbon(piece.id)
+  }
 }
 
 fn rearrange(edit game: Playthrough, edit rng: Rng) {

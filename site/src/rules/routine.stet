@@ -4,6 +4,7 @@ import ./clock { minutes_per_hour }
 import ./dressing
 import ./growth
 import ./habits
+import ./news { News }
 import ./piece { Piece, PieceId }
 import ./schedule { bare_hooks, is_on_schedule, is_the_morning_of }
 import ./season { Season }
@@ -30,7 +31,7 @@ const keepsake_time = 35
 
 pub fn step(edit world: World) {
   claim world.follows(old world) and world.now == old world.now + step_minutes
-  claim world.tank == old world.tank
+  claim world.tank == old world.tank and world.wardrobe.has_ribbons_of(old world.wardrobe)
   claim if (old world).is_consistent() {
     world.is_consistent()
       and every i, was in old world.wardrobe.pieces { can_become(was, world.wardrobe.pieces[i]) }
@@ -85,6 +86,15 @@ pub fn step(edit world: World) {
     }
   }
 
+  // A piece stays in its jar, and gains 1 in size, up to 60, at each hour when her passengers grow.
+  claim every i, was in old world.wardrobe.pieces {
+    can_grow = world.now % 60 == 0 and clock.is_daytime(world.now) and not (old world).is_molting()
+    if was.place == :jar {
+      world.wardrobe.pieces[i]
+        == if can_grow and was.size < 60 { Piece { ..was, size: was.size + 1 } } else { was }
+    }
+  }
+
   // Whatever she ranks, she ranks in her present surroundings. Her passengers grow, and get their
   // hooks, by the daylight in the spot where she stands.
   claim before taste.score(_, around) {
@@ -108,7 +118,12 @@ pub fn step(edit world: World) {
   claim before dressing.carry_over(_, _, _) { old world.activity == :picking_over }
 
   world.now += step_minutes
-  if world.now % minutes_per_hour == 0 { pass_hour(edit world) }
+  if is_growing_hour(world) {
+    // The jars come first, so that a piece doesn't grow in the hour that it's saved.
+    world.wardrobe.grow_in_jars()
+    grow_outfit(edit world)
+  }
+
   follow_calendar(edit world)
   if world.now >= world.busy_until { act(edit world) }
 
@@ -131,16 +146,16 @@ spec fn surroundings_at(now: Int, world: World) -> Surroundings {
 }
 
 // Where one step can take a piece. It never moves from hook to hook, and it counts another molt
-// just when it's carried over.
+// just when it's carried over. A ribbon sends it to a jar wherever it would have gone.
 spec fn can_become(was: Piece, piece: Piece) -> Bool {
   is_carried_over = was.place is :old_shell(_) and piece.place is :hook(_)
   piece.molts_survived == was.molts_survived + (if is_carried_over { 1 } else { 0 })
     and (piece.place == was.place or match was.place {
-      :sand(_) => piece.place is :hook(_) | :gone(:declined)
-      :hook(hook) =>
-        piece.place == :old_shell(hook) or piece.place is :gone(:replaced | :withered | :overgrown)
-      :old_shell(_) => piece.place is :hook(_) | :gone(:left_on_shell)
-      :gone(_) => false
+      :sand(_) => piece.place is :hook(_) | :jar | :gone(:declined)
+      :hook(hook) => piece.place == :old_shell(hook)
+        or piece.place is :jar | :gone(:replaced | :withered | :overgrown)
+      :old_shell(_) => piece.place is :hook(_) | :jar | :gone(:left_on_shell)
+      :jar | :gone(_) => false
     })
 }
 
@@ -148,7 +163,12 @@ fn act(edit world: World) {
   spec around = (old world).around()
   claim world.follows(old world) and world.now == old world.now
   claim world.wardrobe.pieces.size == old world.wardrobe.pieces.size
+  claim world.wardrobe.has_ribbons_of(old world.wardrobe)
   claim every i, was in old world.wardrobe.pieces { world.wardrobe.pieces[i].size == was.size }
+  claim every i, was in old world.wardrobe.pieces {
+    if was.place == :jar { world.wardrobe.pieces[i] == was }
+  }
+
   claim if old world.activity == :molting { is_on_schedule(world) }
   claim if (old world).is_consistent() {
     world.is_consistent()
@@ -163,7 +183,7 @@ fn act(edit world: World) {
   }
 
   claim every i, was in old world.wardrobe.pieces {
-    if was.is_loose() and not world.wardrobe.pieces[i].is_alive() {
+    if was.is_loose() and not world.wardrobe.pieces[i].is_in_tank() {
       taste.score(was, around) <= 0 or not old world.wardrobe.has_room_for(was)
     }
   }
@@ -180,6 +200,7 @@ fn act(edit world: World) {
 pub fn skip_to_molt(edit world: World) {
   claim world.follows(old world) and world.is_molting()
   claim world.wardrobe.has_shell_of(old world.wardrobe)
+  claim world.wardrobe.has_ribbons_of(old world.wardrobe)
   claim if (old world).is_consistent() { world.is_consistent() }
   claim if is_on_schedule(old world) { is_on_schedule(world) }
 
@@ -187,19 +208,27 @@ pub fn skip_to_molt(edit world: World) {
 }
 
 // Her passengers rest at night, and while they're being moved from shell to shell.
-fn pass_hour(edit world: World) {
+fn is_growing_hour(world: World) -> Bool {
+  world.now % minutes_per_hour == 0 and clock.is_daytime(world.now) and not world.is_molting()
+}
+
+fn grow_outfit(edit world: World) {
   claim identical(world, World { ..old world, wardrobe: world.wardrobe, diary: world.diary })
-  claim if world.is_molting() or not clock.is_daytime(world.now) { identical(world, old world) }
   claim growth.has_only_grown(world.wardrobe, old world.wardrobe)
   claim growth.has_only_budded(world.wardrobe, old world.wardrobe, world.now)
   claim if (old world).is_consistent() { world.is_consistent() }
 
-  if not clock.is_daytime(world.now) or world.is_molting() { return }
   var rng = random.stream(world.seed, world.now)
   around = world.around()
   for news in growth.pass_hour(edit world.wardrobe, around, world.now, edit rng) {
-    world.note(news)
+    report(edit world, news)
   }
+}
+
+fn report(edit world: World, news: News) {
+  claim identical(world, World { ..old world, diary: world.diary })
+
+  for line in news.allowing_for_ribbons(world.wardrobe.pieces) { world.note(line) }
 }
 
 // A season is noted as it begins, and brings its wild clipping that morning unless the sand is
@@ -309,7 +338,7 @@ fn decide_on(edit world: World, id: PieceId) {
 
   (around, daylight) = (world.around(), world.daylight())
   verdict = dressing.try_on(edit world.wardrobe, id, around, daylight)
-  world.note(match verdict {
+  report(edit world, match verdict {
     :fastened => :fastened(id, world.wardrobe.pieces[id].hook() else panic("it was fastened"))
     :swapped_for(outranked) => :swapped(id, outranked)
     :not_worth_it => :not_worth_it(id)
@@ -340,8 +369,19 @@ fn pick_over_shell(edit world: World) {
     return
   }
 
-  world.note(:hardened(world.wardrobe.worn().size, world.wardrobe.on_old_shell().size))
-  world.album.finish_molt(world.look())
+  unwanted = world.wardrobe.on_old_shell()
+  saved = unwanted.filter(piece => piece.has_ribbon).map(piece => piece.id)
+  for id in saved { world.note(:saved_from(id, :left_on_shell)) }
+  (kept, left) = (world.wardrobe.worn().size, unwanted.size - saved.size)
+  world.note(
+    if saved.is_empty() {
+      :hardened(kept, left)
+    } else {
+      :hardened_and_saved(kept, left, saved.size)
+    }
+  )
+
+  world.album.finish_molt(world.look(), saved)
   world.wardrobe.harden()
   begin(edit world, :resting, stepping_out_time)
 }

@@ -8,6 +8,11 @@ import ./piece { Fate, Growth, Origin, Piece, PieceId, bud_size, clipping_size, 
 import ./species { Species }
 import ./tank { Position }
 
+pub const ribbon_count = 4
+
+// A piece grows no larger than this in a jar.
+pub const jar_size = 60
+
 pub type Wardrobe {
   pub readonly pieces: List<Piece> = [],
   pub readonly molts: Int = 0,
@@ -24,6 +29,12 @@ pub type Wardrobe {
   claim @pieces.sum(piece => piece.worn_weight()) <= strength(@molts, @is_soft)
   // A piece's id is its position, and its ancestry leads back to one clipping of its own species.
   claim every i, piece in @pieces { piece.id == i and has_true_ancestry(piece, @pieces) }
+  // A piece with a ribbon is never lost, and only such a piece is in a jar. There are at most four.
+  claim every piece in @pieces {
+    if piece.has_ribbon { piece.place is not :gone(_) } else { piece.place != :jar }
+  }
+  claim @pieces.count(piece => piece.has_ribbon) <= 4
+  claim every method except [tie_ribbon, untie_ribbon, release] { @has_ribbons_of(old self) }
   claim @molts >= 0
   claim every method { @keeps_record_of(old self) }
   // Only a molt and its hardening change what she can carry.
@@ -41,6 +52,13 @@ pub spec fn Wardrobe.keeps_record_of(self, earlier: Wardrobe) -> Bool {
 
 pub spec fn Wardrobe.has_shell_of(self, earlier: Wardrobe) -> Bool {
   @molts == earlier.molts and @is_soft == earlier.is_soft
+}
+
+// No ribbon has been tied or untied, and no new piece has one.
+pub spec fn Wardrobe.has_ribbons_of(self, earlier: Wardrobe) -> Bool {
+  every i, piece in @pieces {
+    piece.has_ribbon == (i < earlier.pieces.size and earlier.pieces[i].has_ribbon)
+  }
 }
 
 // No piece has been added, and every other one is as it was.
@@ -115,6 +133,14 @@ pub fn Wardrobe.on_sand(self) -> List<Piece> { @pieces.filter(piece => piece.pla
 pub fn Wardrobe.on_old_shell(self) -> List<Piece> {
   @pieces.filter(piece => piece.place is :old_shell(_))
 }
+
+pub fn Wardrobe.in_jars(self) -> List<Piece> {
+  claim result.size <= 4
+
+  @pieces.filter(piece => piece.place == :jar)
+}
+
+pub fn Wardrobe.ribboned(self) -> List<Piece> { @pieces.filter(piece => piece.has_ribbon) }
 
 pub fn Wardrobe.is_free(self, hook: Hook) -> Bool {
   @pieces.all(piece => piece.place != :hook(hook))
@@ -200,17 +226,21 @@ pub spec fn is_now_on(hook: Hook, piece: Piece, before: Piece) -> Bool {
       == before.molts_survived + if before.place is :old_shell(_) { 1 } else { 0 }
 }
 
-// Ends a piece's story, unless it has already ended. The album still remembers it.
+// Ends a piece's story, unless it has already ended. The album still remembers it. A piece with a
+// ribbon goes to a jar instead.
 pub fn Wardrobe.retire(edit self, id: PieceId, fate: Fate) {
   require id < @pieces.size
   spec before = old @pieces[id]
-  claim not @pieces[id].is_alive()
-  claim if before.is_alive() { @pieces[id] == Piece { ..before, place: :gone(fate) } }
+  claim not @pieces[id].is_in_tank()
+  claim if before.is_alive() {
+    @pieces[id] == Piece { ..before, place: before.place_after(fate) }
+  }
+
   claim @load() == old @load() - before.worn_weight()
   claim if before.place is :hook(hook) { @is_free(hook) }
   claim @differs_only_in(id, old self)
 
-  if @pieces[id].is_alive() { @pieces[id].place = :gone(fate) }
+  if @pieces[id].is_alive() { @pieces[id].place = @pieces[id].place_after(fate) }
 }
 
 // Grows or shrinks a worn piece. Growth that she couldn't carry is refused.
@@ -289,7 +319,7 @@ fn after_molt(piece: Piece) -> Piece {
   if piece.place is :hook(hook) { Piece { ..piece, place: :old_shell(hook) } } else { piece }
 }
 
-// Her new shell sets, and whatever is still on the old one is left behind.
+// Her new shell sets, and whatever is still on the old one is left behind or saved in a jar.
 pub fn Wardrobe.harden(edit self) {
   claim not @is_soft and @pieces == (old @pieces).map(after_hardening)
   claim @molts == old @molts
@@ -298,7 +328,7 @@ pub fn Wardrobe.harden(edit self) {
   claim every i, piece in old @pieces {
     @pieces[i]
       == if piece.place is :old_shell(_) {
-        Piece { ..piece, place: :gone(:left_on_shell) }
+        Piece { ..piece, place: if piece.has_ribbon { :jar } else { :gone(:left_on_shell) } }
       } else {
         piece
       }
@@ -309,5 +339,60 @@ pub fn Wardrobe.harden(edit self) {
 }
 
 fn after_hardening(piece: Piece) -> Piece {
-  if piece.place is :old_shell(_) { Piece { ..piece, place: :gone(:left_on_shell) } } else { piece }
+  if piece.place is not :old_shell(_) { return piece }
+  Piece { ..piece, place: piece.place_after(:left_on_shell) }
+}
+
+// It's refused if the piece has gone, or if all the ribbons are on others.
+pub fn Wardrobe.tie_ribbon(edit self, id: PieceId) -> Bool {
+  require id < @pieces.size
+  spec before = old @pieces[id]
+  spec in_use = old @pieces.count(piece => piece.has_ribbon)
+  claim result == (before.has_ribbon or (before.place is not :gone(_) and in_use < 4))
+  claim @pieces[id] == Piece { ..before, has_ribbon: result } and @differs_only_in(id, old self)
+
+  if @pieces[id].has_ribbon { return true }
+  if not @pieces[id].is_alive() or @ribboned().size >= ribbon_count { return false }
+  @pieces[id].has_ribbon = true
+  true
+}
+
+// A piece that's in a jar keeps its ribbon, since only `release` may lose it.
+pub fn Wardrobe.untie_ribbon(edit self, id: PieceId) {
+  require id < @pieces.size
+  spec before = old @pieces[id]
+  claim @pieces[id] == Piece { ..before, has_ribbon: before.place == :jar }
+  claim @differs_only_in(id, old self)
+
+  if @pieces[id].place != :jar { @pieces[id].has_ribbon = false }
+}
+
+// Unties a piece that's in a jar, and lets it go for good.
+pub fn Wardrobe.release(edit self, id: PieceId) {
+  require id < @pieces.size
+  spec before = old @pieces[id]
+  claim @pieces[id]
+    == if before.place == :jar {
+      Piece { ..before, place: :gone(:released), has_ribbon: false }
+    } else {
+      before
+    }
+
+  claim @differs_only_in(id, old self)
+
+  if @pieces[id].place != :jar { return }
+  @pieces[id].place = :gone(:released)
+  @pieces[id].has_ribbon = false
+}
+
+// An hour's growth in the nursery.
+pub fn Wardrobe.grow_in_jars(edit self) {
+  claim @pieces.size == old @pieces.size and every i, was in old @pieces {
+    @pieces[i]
+      == if was.place == :jar and was.size < 60 { Piece { ..was, size: was.size + 1 } } else { was }
+  }
+
+  for edit piece in @pieces {
+    if piece.place == :jar and piece.size < jar_size { piece.size += 1 }
+  }
 }

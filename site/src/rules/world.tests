@@ -19,6 +19,7 @@ test "an older save opens in autumn, with all that it had" {
   expect world.season() == :autumn
   expect ids(world.wardrobe.worn()) == [0, 2, 3, 4, 5, 7, 9, 10, 11]
   expect ids(world.wardrobe.on_sand()) == [12, 13]
+  expect world.wardrobe.ribboned().is_empty() and world.wardrobe.in_jars().is_empty()
   expect (world.album.molts.size, world.album.awards.size, world.diary.size) == (4, 4, 43)
 }
 
