@@ -68,7 +68,8 @@ fn carried(mount: Mount, center: Point, scale: F64) -> Mount {
 pub fn Passengers.follow(edit self, world: World, wearer: Puppet, shell: Husk, seconds: F64) {
   worn = world.wardrobe.worn()
   for piece in world.wardrobe.pieces {
-    if piece.is_in_tank() and not @figures.has(piece.id) {
+    // A piece that's back from its jar may have a figure that's still drifting away.
+    if piece.is_in_tank() and @figures.get(piece.id)?.opacity != 1.0 {
       @figures[piece.id] = first_figure(piece)
     }
   }

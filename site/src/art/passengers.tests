@@ -41,6 +41,22 @@ test "a clipping sinks to where it was dropped, and is then carried to a hook" {
   expect stage.passengers.handled() is none
 }
 
+test "a piece drifts off to its jar, and sinks from the surface however soon it's offered again" {
+  frames = each(1, 20, 120)
+  var stage = new_stage()
+  stage.settle()
+  _ = stage.world.wardrobe.tie_ribbon(0)
+  stage.world.wardrobe.retire(0, :withered)
+  for _ in 0..frames { stage.show_frame() }
+  expect stage.passengers.figures.has(0) == (frames < 120)
+
+  expect stage.world.offer_again(0, 300)
+  stage.show_frame()
+  expect stage.passengers.figures[0].root.y < 150.0
+  stage.settle()
+  expect stage.root_of(0) == at(300.0, 584.0) and stage.passengers.figures[0].opacity == 1.0
+}
+
 test "after a molt her pieces go with the old shell, and what she leaves fades with it" {
   var stage = new_stage()
   stage.settle()

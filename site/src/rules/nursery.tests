@@ -6,9 +6,9 @@ import ./hooks { Hook }
 import ./piece { Piece, Place }
 import ./routine
 import ./species { Species }
-import ./tank { middle_of }
+import ./tank { Spot, Tank, middle_of }
 import ./wardrobe { Wardrobe }
-import ./world { World }
+import ./world { World, read_save }
 
 fn run_until(edit world: World, now: Int) {
   while world.now < now { routine.step(edit world) }
@@ -180,5 +180,125 @@ test "a save is refused if it has a fifth ribbon, a lost one, or a jar without o
     (`"jar"`, `{"gone":"withered"}`),
   ] {
     expect json.try_decode<Wardrobe>(text.replace(was, edited)) is none
+  }
+}
+
+// It's noon on day 8, and she's bare in the green meadow. A jar holds piece 1, a lettuce bud of
+// size 60 that has come through two molts.
+fn with_bud_in_jar() -> World {
+  var wardrobe = wearing([(:lettuce, :crown, 80)])
+  _ = wardrobe.bud(0, :left_brow, 600)
+  _ = wardrobe.resize(1, 60)
+  for _ in 0..2 {
+    wardrobe.molt()
+    _ = wardrobe.fasten(1, :crown)
+    wardrobe.harden()
+  }
+
+  _ = wardrobe.tie_ribbon(1)
+  wardrobe.retire(1, :withered)
+  World {
+    seed: 1,
+    now: time(8, 12, 0),
+    next_molt: time(10, 9, 0),
+    position: middle_of(1),
+    wardrobe,
+  }
+}
+
+// Runs until the sand is clear, and gives the pieces that she looked at, in order.
+fn fetch_all(edit world: World) -> List<Int> {
+  var seen = List<Int>()
+  while not world.wardrobe.on_sand().is_empty() {
+    routine.step(edit world)
+    if world.activity is :inspecting(id) and seen.last() != id { seen.push(id) }
+  }
+
+  seen
+}
+
+test "a piece that's offered again waits its turn, and is the same piece once she has it on" {
+  var world = with_bud_in_jar()
+  before = copy world.wardrobe.pieces[1]
+  expect (before.origin.parent, Int(before.size), before.molts_survived) == (some(0), 60, 2)
+  expect world.offer(:kelp, world.within_reach()) == 2
+    and world.offer_again(1, world.within_reach())
+  expect fetch_all(edit world) == [2, 1]
+  piece = world.wardrobe.pieces[1]
+  expect piece.is_worn() and piece == Piece { ..before, place: piece.place }
+}
+
+test "a piece that's offered again goes back to a jar if she has nine that score higher" {
+  var world = with_bud_in_jar()
+  before = copy world.wardrobe.pieces[1]
+  world.tank.has_pufferfish = true
+  for hook in Hook.all {
+    id = world.wardrobe.add_clipping(:breadcrumb, 600, 0)
+    expect world.wardrobe.fasten(id, hook) and world.wardrobe.resize(id, 50)
+  }
+
+  expect world.offer_again(1, world.within_reach())
+  expect fetch_all(edit world) == [1] and world.wardrobe.pieces[1] == before
+}
+
+test "a piece stays in its jar if the sand is full, and only one in a jar can be offered again" {
+  var world = with_bud_in_jar()
+  expect not world.offer_again(0, 600) and not world.offer_again(99, 600)
+  for _ in 0..6 { _ = world.offer(:kelp, 600) }
+  before = copy world
+  expect not world.offer_again(1, 600) and world == before
+}
+
+test "a piece from a jar takes as long to sink as a clipping does" {
+  var from_jar = with_bud_in_jar(), fresh = with_bud_in_jar()
+  expect from_jar.offer_again(1, 400) and fresh.offer(:lettuce, 400) == 2
+  while from_jar.activity == :resting { routine.step(edit from_jar) }
+  while fresh.activity == :resting { routine.step(edit fresh) }
+  expect from_jar.now == time(8, 12, 30) and fresh.now == from_jar.now
+}
+
+test "pieces that are dropped beside her at once land apart" {
+  var world = World {
+    seed: 1,
+    wardrobe: wearing(Hook.all[..4].map(hook => (Species.dulse, hook, 30))),
+  }
+
+  for id in 0..4 {
+    _ = world.wardrobe.tie_ribbon(id)
+    world.wardrobe.retire(id, :withered)
+    expect world.offer_again(id, world.within_reach())
+  }
+
+  for _ in 0..2 { _ = world.offer(:kelp, world.within_reach()) }
+  expect Set.of(world.wardrobe.on_sand().map(piece => piece.place)).size == 6
+}
+
+type Move = clipping | from_jar(Spot) | wait(steps: u8) | reload
+type Moves = List<Move> where it.size <= 24
+
+test "she fetches in the order of a plain queue, through reloads and repeated offers" (
+  moves: Moves,
+) {
+  // In this dark current she turns down every kelp, so each goes back to its jar.
+  tank = Tank { scenery: [:sand, :meadow, :kelp, :reef, :grotto], pump_power: 100, brightness: 0 }
+  var world = World { seed: 1, tank, position: 160 }, queue = List<Int>()
+  for id in 0..4 {
+    _ = world.wardrobe.tie_ribbon(world.wardrobe.add_clipping(:kelp, 160, 0))
+    world.wardrobe.retire(id, :declined)
+  }
+
+  for move in moves {
+    match move {
+      :clipping => if world.offer(:dulse, 160) is some(id) { queue.push(id) }
+      :from_jar(id) => if world.offer_again(id, 160) { queue.push(id) }
+      :reload => world = read_save(json.encode(world)) else panic("it's a good save")
+      :wait(steps) => for _ in 0..steps % 40 {
+        routine.step(edit world)
+        if world.activity is :inspecting(id) { expect queue.first() == id }
+        queue.retain(id => world.wardrobe.pieces[id].is_loose())
+      }
+    }
+
+    expect world.next_to_fetch()?.id == queue.first() and world.drops.size <= 6
   }
 }

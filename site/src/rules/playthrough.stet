@@ -55,6 +55,10 @@ pub fn Playthrough.offer(edit self, species: Species, position: Position) -> Pie
   @world.offer(species, position)
 }
 
+pub fn Playthrough.offer_again(edit self, id: PieceId, position: Position) -> Bool {
+  @world.offer_again(id, position)
+}
+
 pub fn Playthrough.arrange(edit self, tank: Tank) { @world.tank = tank }
 
 pub fn Playthrough.tie_ribbon(edit self, id: PieceId) -> Bool { @world.wardrobe.tie_ribbon(id) }

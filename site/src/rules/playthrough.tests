@@ -134,6 +134,8 @@ fn use_ribbon(edit game: Playthrough, edit rng: Rng) {
   piece = rng.choice(game.world.wardrobe.pieces.filter(piece => piece.is_alive())) else return
   if not piece.has_ribbon {
     _ = game.tie_ribbon(piece.id)
+  } else if piece.place == :jar and rng.chance(0.7) {
+    _ = game.offer_again(piece.id, rng.below(1201))
   } else if piece.place == :jar {
     game.release(piece.id)
   } else {

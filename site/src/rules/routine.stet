@@ -275,7 +275,7 @@ fn choose_what_to_do(edit world: World) {
   if world.now >= world.next_molt {
     spot = if world.must_molt_here() { world.spot() } else { favorite_spot(world) }
     if walk_to(edit world, middle_of(spot)) { begin(edit world, :molting, molting_time) }
-  } else if world.wardrobe.on_sand().first() is some(clipping) {
+  } else if world.next_to_fetch() is some(clipping) {
     fetch(edit world, clipping)
   } else if clock.is_daytime(world.now) {
     settle(edit world)
@@ -323,7 +323,7 @@ fn fetch(edit world: World, clipping: Piece) {
   :sand(position) = clipping.place else return
   if (position - world.position).abs() > reach {
     _ = walk_to(edit world, position)
-  } else if clipping.age(world.now) < sinking_time {
+  } else if world.now - world.dropped_at(clipping) < sinking_time {
     world.activity = :resting
   } else {
     begin(edit world, :inspecting(clipping.id), inspecting_time)

@@ -385,6 +385,15 @@ pub fn Wardrobe.release(edit self, id: PieceId) {
   @pieces[id].has_ribbon = false
 }
 
+// Lays a piece from the nursery on the sand, just as it was.
+pub fn Wardrobe.take_from_jar(edit self, id: PieceId, position: Position) {
+  require id < @pieces.size and @pieces[id].place == :jar
+  claim @pieces[id] == Piece { ..old @pieces[id], place: :sand(position) }
+  claim @differs_only_in(id, old self)
+
+  @pieces[id].place = :sand(position)
+}
+
 // An hour's growth in the nursery.
 pub fn Wardrobe.grow_in_jars(edit self) {
   claim @pieces.size == old @pieces.size and every i, was in old @pieces {

@@ -5,7 +5,7 @@ import ./clock { Minute, minutes_per_day, minutes_per_hour }
 import ./hooks { Hook }
 import ./look { Look }
 import ./news { News }
-import ./piece { Growth, PieceId }
+import ./piece { Growth, Piece, PieceId }
 import ./season { Season }
 import ./species { Species }
 import ./tank { Position, Spot, Surroundings, Tank }
@@ -20,6 +20,9 @@ const hours_to_reach_favorite = 2
 pub type Activity = resting | walking | inspecting(PieceId) | molting | picking_over
 
 pub data Entry { at: Minute, news: News }
+
+// The time at which a piece was dropped into the tank.
+pub data Drop { id: PieceId, at: Minute }
 
 pub data World {
   seed: u32,
@@ -36,10 +39,14 @@ pub data World {
   // The newest entry is last.
   diary: List<Entry> = [],
   album: Album = Album {},
+  // What has been dropped on the sand, with the newest last. Some may have been fetched since. An
+  // older save has none, and its clippings were dropped as they were born.
+  drops: List<Drop> = [],
 }
 
 pub Activity is Json
 pub Entry is Json
+pub Drop is Json
 pub World is Json
 
 // It's the same game, at the same time or later. A piece's age is the time since its birthday, so
@@ -127,7 +134,8 @@ pub fn World.note(edit self, news: News) {
 
 // Drops a clipping into the tank, unless too many are lying there already.
 pub fn World.offer(edit self, species: Species, position: Position) -> PieceId? {
-  claim @follows(old self) and identical(self, World { ..old self, wardrobe: @wardrobe })
+  claim @follows(old self)
+    and identical(self, World { ..old self, wardrobe: @wardrobe, drops: @drops })
   claim @wardrobe.has_shell_of(old @wardrobe)
   claim if (old self).is_consistent() { @is_consistent() }
   claim (result is none) == (old @wardrobe.on_sand().size >= most_on_sand)
@@ -141,12 +149,56 @@ pub fn World.offer(edit self, species: Species, position: Position) -> PieceId? 
     identical(self, old self)
   }
 
-  if @wardrobe.on_sand().size >= most_on_sand { return none }
-  @wardrobe.add_clipping(species, position.clamp(70, tank.width - 70), @now)
+  if @is_sand_full() { return none }
+  id = @wardrobe.add_clipping(species, clear_of_walls(position), @now)
+  @note_drop(id)
+  id
 }
 
-// A place within her reach, for a clipping that wasn't aimed. Each lands apart from the last few.
+// Drops a piece from its jar into the tank. It stays in its jar if the sand is full.
+pub fn World.offer_again(edit self, id: PieceId, position: Position) -> Bool {
+  claim identical(self, World { ..old self, wardrobe: @wardrobe, drops: @drops })
+  claim result == (old @wardrobe.pieces.get(id)?.place == :jar and old @wardrobe.on_sand().size < 6)
+  claim if result {
+    @wardrobe.pieces[id]
+        == Piece { ..old @wardrobe.pieces[id], place: :sand(position.clamp(70, 1130)) }
+      and @wardrobe.differs_only_in(id, old @wardrobe)
+  } else {
+    identical(self, old self)
+  }
+
+  if @wardrobe.pieces.get(id)?.place != :jar or @is_sand_full() { return false }
+  @wardrobe.take_from_jar(id, clear_of_walls(position))
+  @note_drop(id)
+  true
+}
+
+pub fn World.is_sand_full(self) -> Bool { @wardrobe.on_sand().size >= most_on_sand }
+
+fn clear_of_walls(position: Position) -> Position { position.clamp(70, tank.width - 70) }
+
+fn World.note_drop(edit self, id: PieceId) {
+  on_sand = @wardrobe.on_sand().map(piece => piece.id)
+  @drops.retain(drop => drop.id != id and on_sand.has(drop.id))
+  @drops.push(Drop { id, at: @now })
+}
+
+// She fetches pieces in the order that they were dropped.
+pub fn World.next_to_fetch(self) -> Piece? {
+  @wardrobe.on_sand().min_by(piece => @drops.find_where(drop => drop.id == piece.id) else -1)
+}
+
+pub fn World.dropped_at(self, piece: Piece) -> Minute {
+  @drops.first_where(drop => drop.id == piece.id)?.at else piece.origin.born
+}
+
+// A place within her reach, for a piece that wasn't aimed. Each lands apart from the last few.
 pub fn World.within_reach(self) -> Position {
   offsets = [85, -85, 50, -50, 15, -20]
-  (@position + offsets[@wardrobe.pieces.size % offsets.size]).clamp(0, tank.width)
+  places: List<Position> = List.filled_by(offsets.size, i => {
+    (@position + offsets[(@wardrobe.pieces.size + i) % offsets.size]).clamp(0, tank.width)
+  })
+
+  on_sand = @wardrobe.on_sand()
+  places.first_where(place => on_sand.all(piece => piece.place != :sand(place))) else places[0]
 }

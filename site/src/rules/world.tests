@@ -31,6 +31,17 @@ test "an older save from day 15 gets its first wild clipping on day 19" {
     == [(Species.wrack, time(19, 6, 0))]
 }
 
+test "an older save's waiting clippings are fetched before any that's dropped later" {
+  var world = read_save(day_15) else panic("it's a good save")
+  _ = world.wardrobe.tie_ribbon(0)
+  world.wardrobe.retire(0, :withered)
+  expect world.offer_again(0, 400)
+  for id in [12, 13, 0] {
+    expect world.next_to_fetch()?.id == id
+    while world.wardrobe.pieces[id].is_loose() { routine.step(edit world) }
+  }
+}
+
 test "a save is refused if it's edited to break a rule" {
   (was, edited) = each(
     (`"now":650`, `"now":649`),
