@@ -16,6 +16,9 @@ import ./tray { Tray }
 claim never uses Playthrough.new except [game.resume, game.follow_other_tab, game.start_over]
 claim before game.start_over() { dialog.confirm returned true }
 
+// A piece is released from the nursery only when the player has agreed to it.
+claim before Playthrough.release(_, _) { dialog.confirm returned true }
+
 // Only one function writes the save, so nothing gets around its care for other tabs.
 claim never uses Storage.set except [game.save]
 

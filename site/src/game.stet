@@ -1,7 +1,9 @@
 // The world that's being played: the passing of its time, the player's changes, and its saving.
 import storage
+import widgets/dialog
 import widgets/toasts
 import ./rules/clock
+import ./rules/piece { PieceId }
 import ./rules/playthrough { Playthrough }
 import ./rules/species { Species }
 import ./rules/tank { Position, Tank }
@@ -29,11 +31,10 @@ var playthrough = resume()
 pub live world = @playthrough.world
 pub var speed = Speed.normal
 
-// Time waits while something covers the tank.
 pub var overlay: Overlay? = none
 
-// A molt is the big event, so it's never hurried.
-pub live pace = if @overlay is not none {
+// Time waits while something covers the tank. A molt is the big event, so it's never hurried.
+pub live pace = if @overlay is not none or untie_ribbon.running {
   0.0
 } else if @world.is_molting() {
   min(@speed.factor, 1.0)
@@ -128,6 +129,40 @@ pub fn offer(species: Species, position: Position? = none) {
   }
 
   save()
+}
+
+pub fn tie_ribbon(id: PieceId) {
+  if not @playthrough.tie_ribbon(id) {
+    wearers = @world.wardrobe.ribboned().map(piece => piece.origin.name).join(", ")
+    toasts.show("All four ribbons are in use ({wearers}). Untie one first.", kind: :warning)
+  }
+
+  save()
+}
+
+// Untying a piece that's in a jar releases it, so that needs a yes.
+pub action untie_ribbon(id: PieceId) {
+  skip if running
+
+  (seed, piece) = (@world.seed, copy @world.wardrobe.pieces[id])
+  if piece.place != :jar {
+    @playthrough.untie_ribbon(id)
+    return save()
+  }
+
+  is_sure = await dialog.confirm(
+    "Release {piece.title()}?",
+    detail: "Without its ribbon it leaves the nursery, and is gone for good.",
+    accept: "Yes, release it",
+    decline: "Keep it",
+    is_destructive: true,
+  )
+
+  // Another tab may have started over meanwhile, and the yes was for this piece alone.
+  if is_sure and @world.seed == seed and @world.wardrobe.pieces.get(id)?.origin == piece.origin {
+    @playthrough.release(id)
+    save()
+  }
 }
 
 pub fn arrange(tank: Tank) {

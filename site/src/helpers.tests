@@ -1,6 +1,7 @@
 import json
 import test_tabs { BrowserTab, TestColor, css, open_tab }
-import ./rules/world { World }
+import ./rules/helpers as rules
+import ./rules/world { World, read_save }
 
 // Opens the page with few frames a second, so that long waits are quick.
 pub fn open_game() -> BrowserTab {
@@ -32,4 +33,21 @@ pub fn open_saved(world: World) -> BrowserTab {
   tab.store(:local, "crab", json.encode(world), is_heard: false)
   tab.reload()
   tab
+}
+
+pub fn saved_world(tab: BrowserTab) -> World {
+  read_save(tab.stored(:local, "crab") else "") else panic("the page has saved")
+}
+
+// All four ribbons are in use. Mabel and Otis are in jars, and she wears Pearl and Hugo, and also
+// Winnie, who has none. She's busy, so nothing happens to them.
+pub fn with_two_jars() -> World {
+  var wardrobe = rules.wearing([
+    (:lettuce, :left_knee, 10), (:lettuce, :right_knee, 90), (:kelp, :left_hip, 40),
+    (:lemon, :right_hip, 40), (:tube, :crown, 40),
+  ])
+
+  for id in 0..4 { _ = wardrobe.tie_ribbon(id) }
+  for id in 0..2 { wardrobe.retire(id, :replaced) }
+  World { seed: 1, wardrobe, busy_until: 1000 }
 }

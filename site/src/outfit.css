@@ -75,3 +75,6 @@
   border-radius: 8px;
   background: var(--muted);
 }
+
+.story :global(.ribbon) { margin-right: 3px }
+.story :global(.ribbon-button) { margin: 5px 0 2px }

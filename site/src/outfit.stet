@@ -3,6 +3,7 @@ import fields
 import extra/data_table
 import ./game
 import ./photo { Photo }
+import ./ribbon { RibbonButton, RibbonMark }
 import ./rules/biography
 import ./rules/comfort { Mood }
 import ./rules/piece { Piece, PieceId, grams_text }
@@ -14,6 +15,7 @@ data Ranking {
   id: PieceId,
   name: Text,
   species: Species,
+  has_ribbon: Bool,
   mood: Mood?,
   cover: Int,
   protection: Int,
@@ -39,6 +41,7 @@ fn ranking_of(piece: Piece) -> Ranking {
     id: piece.id,
     name: piece.origin.name,
     species: piece.origin.species,
+    has_ribbon: piece.has_ribbon,
     mood: if piece.is_worn() { comfort.mood_of(piece, @look.pieces, @daylight) } else { none },
     cover: appraisal.cover,
     protection: appraisal.protection,
@@ -51,7 +54,8 @@ pub view Outfit() {
   var chosen_id: PieceId? = none
   live chosen = @candidates.first_where(piece => piece.id == @chosen_id)
 
-  <section class="panel outfit" aria-labelledby="outfit-title">
+  // The focus comes here if it's in the story of a piece that she loses.
+  <section class="panel outfit" aria-labelledby="outfit-title" tabindex="-1">
     <header>
       <h2 id="outfit-title">"Her outfit"</h2>
       <p class="look-title">"“{@look.title()}”"</p>
@@ -63,7 +67,7 @@ pub view Outfit() {
       <Story piece={piece}/>
     } else if not @rankings.is_empty() {
       <p class="hint muted">
-        "Her score is cover + protection − burden, where she is now. Click a name for its story."
+        "Her score is cover + protection − burden, where she is now. Click a name for its story, and to tie a ribbon on it."
       </p>
     }
   </section>
@@ -101,11 +105,13 @@ view Rankings(edit chosen_id: PieceId?) {
         <button
           class="plain piece"
           aria-label={row.name}
+          aria-description={if row.has_ribbon { "With a ribbon" } else { none }}
           aria-pressed={@chosen_id == row.id}
           on.click={@chosen_id = if @chosen_id == row.id { none } else { row.id }}
         >
           <Swatch species={row.species}/>
           <span class="name">{row.name}</span>
+          <RibbonMark id={row.id}/>
           <small class.thriving={row.mood == :thriving} class.fading={row.mood == :fading}>
             {row.mood?.label else "old shell"}
           </small>
@@ -119,6 +125,7 @@ view Rankings(edit chosen_id: PieceId?) {
 
 view Story(piece: Piece) {
   <div class="story">
+    <RibbonMark id={piece.id}/>
     <strong>"{piece.title()}, {grams_text(piece.weight())}, {biography.whereabouts(piece)}"</strong>
     <p>
       {biography.history(piece, game.world.wardrobe.pieces, game.world.now)}
@@ -128,5 +135,6 @@ view Story(piece: Piece) {
         {biography.wishes(piece.origin.species, gets, @daylight.season)}
       }
     </p>
+    <RibbonButton piece={piece}/>
   </div>
 }

@@ -34,6 +34,8 @@
 
 h3 { font: 700 1.35rem var(--font-heading) }
 
+.profile :global(.ribbon-button) { margin-top: 8px }
+
 h4 {
   margin: 14px 0 0;
   font: 700 1.05rem var(--font-heading);

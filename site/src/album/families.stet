@@ -2,6 +2,7 @@
 import extra/tree_view
 import extra/viewers/trees
 import ../game
+import ../ribbon { RibbonButton, RibbonMark }
 import ../rules/biography
 import ../rules/clock
 import ../rules/family
@@ -45,6 +46,7 @@ pub view Families() {
           <span class="member" class.gone={not piece.is_alive()}>
             <Swatch species={piece.origin.species}/>
             <span class="name">{it.label}</span>
+            <RibbonMark id={piece.id}/>
             <small>{it.detail}</small>
           </span>
         </tree_view.TreeRow>
@@ -59,12 +61,14 @@ view Profile(piece: Piece) {
   live members = game.world.wardrobe.family(@founder.id)
   live appearances = family.appearances(@founder, game.world.album, game.world.look())
 
-  <article class="profile">
-    <h3>{piece.title()}</h3>
+  // The focus comes here once a piece is released, and its button has gone.
+  <article class="profile" tabindex="-1">
+    <h3>"{piece.title()} " <RibbonMark id={piece.id}/></h3>
     <p class="history">
       {biography.history(piece, @pieces, game.world.now)}
       " {if piece.is_alive() { "It’s" } else { "Its fate:" }} {biography.whereabouts(piece)}."
     </p>
+    if piece.is_alive() { <RibbonButton piece={piece}/> }
     <h4>"The house of {@founder.origin.name}, founded on day {clock.day(@founder.origin.born)}"</h4>
     <p class="summary">{family.summary(@members)}</p>
     if @appearances.all(appearance => appearance.look is none) {

@@ -52,5 +52,5 @@ li :global(.swatch) {
   height: 20px;
 }
 
-.carried li { background: var(--card) }
+.carried li, .saved li { background: var(--card) }
 .left li { color: var(--muted-foreground) }

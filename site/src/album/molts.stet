@@ -1,5 +1,6 @@
 // A page for each molt, with her look before it and what she carried over.
 import ../game
+import ../ribbon { RibbonMark }
 import ../rules/album { MoltPage }
 import ../rules/clock
 import ../rules/piece { Piece }
@@ -32,6 +33,9 @@ view Molt(page: MoltPage) {
         <p class="muted">"She’s still picking over her old shell."</p>
       } else {
         <div class="carried"><Pieces title="Carried over" pieces={page.carried_over()}/></div>
+        if not page.saved.is_empty() {
+          <div class="saved"><Pieces title="Saved in the nursery" pieces={page.saved_in_nursery()}/></div>
+        }
         <div class="left"><Pieces title="Left behind" pieces={page.left_behind()}/></div>
       }
     </div>
@@ -42,7 +46,7 @@ view Pieces(title: Str, pieces: List<Piece>) {
   <h4>{title}</h4>
   <ul>
     for piece in pieces {
-      <li><Swatch species={piece.origin.species}/>{piece.origin.name}</li>
+      <li><Swatch species={piece.origin.species}/>{piece.origin.name}<RibbonMark id={piece.id}/></li>
     }
   </ul>
   if pieces.is_empty() { <p class="muted">"Nothing."</p> }

@@ -26,6 +26,7 @@ data Figure {
   offset: Point = Point {},
   angle: F64 = 0.0,
   opacity: F64 = 1.0,
+  has_ribbon: Bool = false,
 }
 
 pub type Passengers { figures: Map<PieceId, Figure> = Map() }
@@ -80,6 +81,7 @@ pub fn Passengers.follow(edit self, world: World, wearer: Puppet, shell: Husk, s
   for id, edit figure in @figures {
     piece = world.wardrobe.pieces[id]
     is_fading = piece.is_worn() and comfort.mood_of(piece, worn, world.daylight()) == :fading
+    figure.has_ribbon = piece.has_ribbon
     figure.sprig.growth = mix(figure.sprig.growth, F64(piece.size) / 100.0, easing(3.0, seconds))
     figure.sprig.pallor =
       mix(figure.sprig.pallor, if is_fading { 1.0 } else { 0.0 }, easing(0.4, seconds))
@@ -153,6 +155,16 @@ pub fn Passengers.draw(
     placed(pen, figure.root, figure.angle, scale, () => {
       pen.global_alpha = max(0.0, figure.opacity)
       sprigs.draw(pen, Sprig { ..figure.sprig, flow, seconds })
+    })
+  }
+}
+
+pub fn Passengers.draw_ribbons(self, pen: Pen, scale: F64) {
+  for _, figure in @figures {
+    if not figure.has_ribbon { continue }
+    placed(pen, figure.root, figure.angle, scale, () => {
+      pen.global_alpha = max(0.0, figure.opacity)
+      sprigs.draw_ribbon(pen)
     })
   }
 }

@@ -39,4 +39,8 @@ fn draw_sitter(pen: Pen, look: Look, featured: [PieceId]) {
   }
 
   crab.draw_face(pen, pose)
+  for piece in look.pieces.filter(piece => piece.has_ribbon) {
+    mount = crab.mount(piece.hook() else continue, pose)
+    placed(pen, mount.root, mount.angle, 1.0, () => sprigs.draw_ribbon(pen))
+  }
 }

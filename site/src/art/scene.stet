@@ -63,6 +63,9 @@ pub fn Scene.draw(self, pen: Pen, world: World) {
   for hook in crab.back_to_front { @draw_pieces(pen, world, anchor => anchor == :husk(hook)) }
   @draw_pieces(pen, world, anchor => anchor is :claw(_) | :sand(_) | :adrift)
 
+  // Ribbons go in front of everything, so that no piece hides its neighbor's.
+  @passengers.draw_ribbons(pen, @puppet.scale)
+
   // She gets only this lighter wash of the gloom, so that she can be seen even at night.
   water.draw_gloom(pen, lamp_x, glow, 0.28)
   water.draw_specks(pen, @drift, (1.0 - glow).powi(3), @seconds)

@@ -6,6 +6,9 @@ import ../rules/species { Species }
 import ./pen { Color, Pen, blob, disc, fill_with_gradient, line, outline, oval, trace_blob }
 import ./point { Point, at, heading, mix, scatter }
 
+const ribbon_color = "#5ad1ff"
+const ribbon_edge = "#0b4a70"
+
 pub data Sprig {
   species: Species,
   // Each seed gives a slightly different shape.
@@ -224,4 +227,19 @@ fn draw_pores(pen: Pen, sprig: Sprig, lobe: Int, center: Point, spread: F64) {
     offset = heading(F64(i) * 1.7 + sprig.quirk(lobe) * 3.0, spread * (0.45 + 0.18 * F64(i)))
     disc(pen, center + offset, 1.2, color)
   }
+}
+
+// A bow at the foot of a piece. It's the same size on any piece, so that it shows on the smallest.
+pub fn draw_ribbon(pen: Pen) {
+  knot = at(0.0, -3.0)
+  for side in [-1.0, 1.0] {
+    tail = [knot, at(side * 5.0, 4.0), at(side * 10.0, 9.0)]
+    line(pen, tail, 5.4, ribbon_edge)
+    line(pen, tail, 3.0, ribbon_color)
+    blob(pen, [knot, knot, at(side * 17.0, -17.0), at(side * 19.0, 7.0)], ribbon_color)
+    outline(pen, 1.3, ribbon_edge)
+  }
+
+  disc(pen, knot, 4.2, ribbon_edge)
+  disc(pen, knot, 3.0, "#d6f4ff")
 }
