@@ -78,3 +78,18 @@
 
 .story :global(.ribbon) { margin-right: 3px }
 .story :global(.ribbon-button) { margin: 5px 0 2px }
+
+/* The mood goes under the name, so that a long one with a ribbon doesn't push out the score. */
+@media (max-width: 420px) {
+  .piece {
+    flex-wrap: wrap;
+    row-gap: 0;
+  }
+
+  .piece small {
+    flex-basis: 100%;
+    margin-top: -4px;
+    padding-left: 27px;
+    text-align: start;
+  }
+}

@@ -11,4 +11,4 @@
   stroke-width: 2.4;
 }
 
-.ribbon-button { border-color: light-dark(#0878b8, #3d8fb0) }
+.ribbon-button { border: 1px solid light-dark(#0878b8, #3d8fb0) }

@@ -1,10 +1,10 @@
-// The clippings that the player can offer, by clicking one or by dragging it into the tank.
-import page
-import extra/sortable/dragging
+// All that the player can offer: the clippings, and under them the nursery.
 import ./game
+import ./hand { hand }
 import ./needs { Needs }
+import ./nursery { Nursery }
 import ./rules/species { Species }
-import ./rules/tank { Position, Scenery }
+import ./rules/tank { Scenery }
 import ./season_mark { SeasonMark }
 import ./swatch { Swatch }
 
@@ -19,51 +19,9 @@ table description(species: Species) -> Str {
   :tube       => "Violet, and happiest in the dark."
 }
 
-// The place along the tank that's under a point in the window, if the tank is.
-fn position_under(pointer: dragging.Point) -> Position? {
-  box = try page.rect("#tank")
-  (across, down) = ((pointer.x - box.x) / box.width, (pointer.y - box.y) / box.height)
-  if not (0.0 <= across <= 1.0 and 0.0 <= down <= 1.0) { return none }
-  (across * F64(tank.width)).to_int_clamped(0, tank.width)
-}
-
 pub view Tray() {
-  var held: Species? = none
-  var has_dragged = false
-
-  // Where a clipping falls if it isn't dragged. None is beside her.
   var aim: Scenery? = none
-  live drag = dragging.drag<Species>(on.lift: lift(value), on.drop: drop(), on.cancel: @held = none)
-
-  fn press(species: Species, event: PointerEvent) {
-    @has_dragged = false
-    @drag.begin(species, event.handle)
-  }
-
-  fn lift(species: Species) {
-    @held = species
-    @has_dragged = true
-  }
-
-  // A drag can end in a click on its button, which mustn't count. A key's click has a count of 0.
-  fn click(species: Species, event: PointerEvent) {
-    if event.click_count > 0 and @has_dragged { return }
-    spot = game.world.tank.scenery.find_where(scenery => scenery == @aim)
-    game.offer(species, position: spot.map(it => tank.middle_of(it)))
-  }
-
-  fn drop() {
-    species = replace(edit @held, none) else return
-    if position_under(@drag.pointer) is some(position) { game.offer(species, position: position) }
-  }
-
-  task cancel_on_escape {
-    run while @held is not none
-
-    await Window.wait_for_key("Escape")
-    @drag.stop()
-    @held = none
-  }
+  live offering = hand(@aim)
 
   <section aria-labelledby="tray-title">
     <header>
@@ -78,15 +36,15 @@ pub view Tray() {
         "Click one, or drag it in. Each shows the light and current that it likes."
       </p>
     </header>
-    <div class="tray" on.touchmove={if @drag.is_lifted { event.prevent_default() }}>
+    <div class="tray" on.touchmove={if @offering.is_lifted { event.prevent_default() }}>
       for species in Species.all {
         <button
           class="plain clipping"
           aria-label="Offer {species.label}"
           aria-describedby="season-of-{species.name}"
           data-tip={description(species)}
-          on.pointerdown={press(species, event)}
-          on.click={click(species, event)}
+          on.pointerdown={@offering.press(:clipping(species), event)}
+          on.click={@offering.click(:clipping(species), event)}
         >
           <Swatch species={species}/>
           <span>{species.label}</span>
@@ -95,10 +53,11 @@ pub view Tray() {
         </button>
       }
     </div>
-    if @held is some(species) {
-      <div class="held" style.left="{@drag.pointer.x}px" style.top="{@drag.pointer.y}px">
-        <Swatch species={species}/>
-      </div>
-    }
   </section>
+  <Nursery offering={@offering}/>
+  if @offering.held_species is some(species) {
+    <div class="held" style.left="{@offering.pointer.x}px" style.top="{@offering.pointer.y}px">
+      <Swatch species={species}/>
+    </div>
+  }
 }
