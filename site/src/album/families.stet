@@ -59,7 +59,7 @@ pub view Families() {
 view Profile(piece: Piece) {
   live founder = @pieces[piece.origin.founder]
   live members = game.world.wardrobe.family(@founder.id)
-  live appearances = family.appearances(@founder, game.world.album, game.world.look())
+  live appearances = family.appearances(@members, game.world.album, game.world.look())
 
   // The focus comes here once a piece is released, and its button has gone.
   <article class="profile" tabindex="-1">

@@ -33,7 +33,7 @@ fn draw_sitter(pen: Pen, look: Look, featured: [PieceId]) {
     mount = crab.mount(hook, pose)
     sprig = Sprig { species: piece.origin.species, seed: piece.id, growth: F64(piece.size) / 100.0 }
     placed(pen, mount.root, mount.angle, 1.0, () => {
-      if not featured.is_empty() and not featured.has(piece.id) { pen.global_alpha = 0.16 }
+      pen.global_alpha = opacity_of(piece.id, featured)
       sprigs.draw(pen, sprig)
     })
   }
@@ -41,6 +41,13 @@ fn draw_sitter(pen: Pen, look: Look, featured: [PieceId]) {
   crab.draw_face(pen, pose)
   for piece in look.pieces.filter(piece => piece.has_ribbon) {
     mount = crab.mount(piece.hook() else continue, pose)
-    placed(pen, mount.root, mount.angle, 1.0, () => sprigs.draw_ribbon(pen))
+    placed(pen, mount.root, mount.angle, 1.0, () => {
+      pen.global_alpha = opacity_of(piece.id, featured)
+      sprigs.draw_ribbon(pen)
+    })
   }
+}
+
+fn opacity_of(id: PieceId, featured: [PieceId]) -> F64 {
+  if featured.is_empty() or featured.has(id) { 1.0 } else { 0.16 }
 }

@@ -10,13 +10,19 @@ pub fn summary(family: [Piece]) -> Text {
   descendants = family.size - 1
   if descendants <= 0 { return "No descendants." }
   generations = family.map(piece => piece.origin.generation).max() else 1
-  living = family.count(piece => piece.is_alive())
+  living = "{family.count(piece => piece.is_alive())} of {family.size}"
+  in_jars = family.count(piece => piece.place == :jar)
   "{descendants.with_noun("descendant", "descendants")}, in a family of {generations} generations. "
-    + "Still in the tank: {living} of {family.size}."
+    + if in_jars == 0 {
+      "Still in the tank: {living}."
+    } else {
+      "Still living: {living}, with {in_jars} in the nursery."
+    }
 }
 
-// The family today, and then at each molt back to its first.
-pub fn appearances(founder: Piece, album: Album, today: Look) -> List<Appearance> {
+// The family today, and then at each molt back to its first. A family begins with its founder.
+pub fn appearances(family: [Piece], album: Album, today: Look) -> List<Appearance> {
+  founder = family[0]
   var found = List<Appearance>()
   if is_in(today, founder) { found.push(Appearance { caption: "Today", look: today }) }
   for page in reverse album.molts {
@@ -24,7 +30,7 @@ pub fn appearances(founder: Piece, album: Album, today: Look) -> List<Appearance
       found.push(Appearance { caption: "Before molt {page.number}", look: page.before })
     }
 
-    if album.missing_before(page) is some(line) and may_be_just_before(page, founder, album) {
+    if album.missing_before(page) is some(line) and may_be_just_before(page, family, album) {
       found.push(Appearance { caption: line, look: none })
     }
   }
@@ -37,14 +43,17 @@ fn is_in(look: Look, founder: Piece) -> Bool {
 }
 
 // A family wasn't in the molts just before a page if it came later, or if the earlier photos show
-// it come and go.
-fn may_be_just_before(page: MoltPage, founder: Piece, album: Album) -> Bool {
-  earlier = album.molts.filter(other => other.number < page.number)
-  last_seen = earlier.find_last_where(other => is_in(other.before, founder))
-  founder.origin.born <= page.at and (last_seen is none or last_seen == earlier.size - 1)
+// it come and go. But it may have been in the nursery, so any later sign of it counts.
+fn may_be_just_before(page: MoltPage, family: [Piece], album: Album) -> Bool {
+  founder = family[0]
+  if founder.origin.born > page.at { return false }
+  previous = album.molts.last_where(other => other.number < page.number) else return true
+  last_seen = album.molts.last_where(other => is_in(other.before, founder)) else return true
+  last_seen.number >= previous.number
+    or family.any(piece => piece.is_alive() or piece.origin.born > previous.at)
 }
 
-// Families that are still in the tank come first, and otherwise the oldest do.
+// Families that are still living come first, and otherwise the oldest do.
 pub fn living_first(pieces: [Piece]) -> List<Piece> {
   claim is_permutation(result, pieces)
 
