@@ -3,12 +3,13 @@ import icons { Icon }
 import widgets/dialog
 import ./game
 import ./overlay { Overlay }
+import ./rules/season { Season }
 
 pub view HelpButton() {
   fn confirm_start_over() {
     is_sure = await dialog.confirm(
       "Start over with a new crab?",
-      detail: "This crab, her outfit and her album will be gone for good.",
+      detail: "This crab, her outfit, her nursery and her album will be gone for good.",
       accept: "Yes, start over",
       decline: "Keep her",
       is_destructive: true,
@@ -63,6 +64,26 @@ view Guide() {
       "At 09:00 she makes for her favorite spot. If she hasn’t begun by 11:00, she molts in the spot that she’s in. "
       "Her soft new shell bears only half her usual load, so she carries over her favorites first. "
       "The album shows her first 30 molts and her latest 30, every clipping’s descendants, and nine rosettes to win."
+    </p>
+    <h3>"Fashion follows the seasons"</h3>
+    <p>
+      "Each lasts six days. A piece that’s in season hides her anywhere, as if it matched the scenery. "
+      "One that’s out of season fades while she wears it, whatever its light and current. "
+      "From day 7, a wild clipping drifts in at 06:00 on each season’s first day, unless the sand is full."
+    </p>
+    <ul class="seasons">
+      for it in Season.all {
+        <li>
+          "{it.label}: {it.in_season.name} is in, {it.out_of_season.name} is out, and {it.wild_clipping.label.lower_ascii()} drifts in."
+        </li>
+      }
+    </ul>
+    <h3>"A ribbon keeps a favorite"</h3>
+    <p>
+      "You have four. Tie one on any living piece, from its story or its page in the album. "
+      "It never sways her, but a piece that would be lost goes to a jar in the nursery instead. "
+      "It grows there by day, up to size 60, until you offer it again as you would a clipping. "
+      "Untying a piece that’s in a jar releases it for good."
     </p>
   </div>
 }

@@ -24,6 +24,17 @@ test "starting over needs a yes, and then gives a new tank that runs and is save
   expect tab.value("Brightness") == "90"
 }
 
+test "the guide gives each season's colors and wild clipping" {
+  tab = open_game()
+  tab.click("How it works")
+  expect tab.texts(css(".seasons li")) == [
+    "Spring: green is in, red is out, and sea lettuce drifts in.",
+    "Summer: gold is in, violet is out, and sugar kelp drifts in.",
+    "Autumn: red is in, green is out, and red dulse drifts in.",
+    "Winter: violet is in, gold is out, and rainbow wrack drifts in.",
+  ]
+}
+
 test "a new crab doesn't inherit the piece that was picked out on the last one" {
   tab = open_game()
   tab.click("Mabel")
