@@ -32,6 +32,7 @@ pub helper hand(aim: Scenery?) {
 
   pub live pointer = @drag.pointer
   pub live is_lifted = @drag.is_lifted
+
   pub live held_species: Species? = match @held {
     some(:clipping(species)) => species
     some(:from_jar(id)) => game.world.wardrobe.pieces.get(id)?.origin.species

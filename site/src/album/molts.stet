@@ -34,7 +34,9 @@ view Molt(page: MoltPage) {
       } else {
         <div class="carried"><Pieces title="Carried over" pieces={page.carried_over()}/></div>
         if not page.saved.is_empty() {
-          <div class="saved"><Pieces title="Saved in the nursery" pieces={page.saved_in_nursery()}/></div>
+          <div class="saved">
+            <Pieces title="Saved in the nursery" pieces={page.saved_in_nursery()}/>
+          </div>
         }
         <div class="left"><Pieces title="Left behind" pieces={page.left_behind()}/></div>
       }
@@ -46,7 +48,9 @@ view Pieces(title: Str, pieces: List<Piece>) {
   <h4>{title}</h4>
   <ul>
     for piece in pieces {
-      <li><Swatch species={piece.origin.species}/>{piece.origin.name}<RibbonMark id={piece.id}/></li>
+      <li>
+        <Swatch species={piece.origin.species}/>{piece.origin.name}<RibbonMark id={piece.id}/>
+      </li>
     }
   </ul>
   if pieces.is_empty() { <p class="muted">"Nothing."</p> }

@@ -9,7 +9,10 @@ pub const width = 120.0
 
 pub fn draw(pen: Pen, content: Piece?) {
   trace_glass(pen)
-  fill_with_gradient(pen, at(0.0, 20.0), at(0.0, 148.0), ["rgb(120 200 220 / 0.1)", "rgb(40 140 170 / 0.4)"])
+  fill_with_gradient(pen, at(0.0, 20.0), at(0.0, 148.0), [
+    "rgb(120 200 220 / 0.1)",
+    "rgb(40 140 170 / 0.4)",
+  ])
   pen.fill()
   if content is some(piece) { draw_piece(pen, piece) }
   trace_glass(pen)
@@ -30,6 +33,12 @@ fn draw_piece(pen: Pen, piece: Piece) {
   species = piece.origin.species
   root = at(width / 2.0, 135.0)
   sprig = Sprig { species, seed: piece.id, growth: F64(piece.size) / 100.0 }
-  placed(pen, root, 0.0, if species.kind == :sponge { 1.4 } else { 0.94 }, () => sprigs.draw(pen, sprig))
+  placed(
+    pen,
+    root,
+    0.0,
+    if species.kind == :sponge { 1.4 } else { 0.94 },
+    () => sprigs.draw(pen, sprig),
+  )
   placed(pen, root + at(0.0, 3.0), 0.0, 0.8, () => sprigs.draw_ribbon(pen))
 }

@@ -118,13 +118,7 @@ pub fn step(edit world: World) {
   claim before dressing.carry_over(_, _, _) { old world.activity == :picking_over }
 
   world.now += step_minutes
-  if is_growing_hour(world) {
-    // The jars come first, so that a piece doesn't grow in the hour that it's saved.
-    world.wardrobe.grow_in_jars()
-    grow_outfit(edit world)
-  }
-
-  follow_calendar(edit world)
+  if world.now % minutes_per_hour == 0 { pass_hour(edit world) }
   if world.now >= world.busy_until { act(edit world) }
 
   // Each thing that she could be doing leaves her on schedule for its own reason.
@@ -207,9 +201,51 @@ pub fn skip_to_molt(edit world: World) {
   while not world.is_molting() { step(edit world) }
 }
 
-// Her passengers rest at night, and while they're being moved from shell to shell.
-fn is_growing_hour(world: World) -> Bool {
-  world.now % minutes_per_hour == 0 and clock.is_daytime(world.now) and not world.is_molting()
+// Her passengers rest at night, and while they're being moved from shell to shell. So do the jars.
+fn pass_hour(edit world: World) {
+  spec can_grow = clock.is_daytime(old world.now) and not (old world).is_molting()
+  claim has_only_passed_time(world, old world)
+  claim if (old world).is_consistent() { world.is_consistent() }
+  claim every i, was in old world.wardrobe.pieces {
+    piece = world.wardrobe.pieces[i]
+    if can_grow and was.is_worn() {
+      piece.molts_survived == was.molts_survived
+        and (piece.place == was.place or piece.place is :jar | :gone(:withered | :overgrown))
+    } else if can_grow and was.place == :jar and was.size < 60 {
+      piece == Piece { ..was, size: was.size + 1 }
+    } else {
+      piece == was
+    }
+  }
+
+  claim every i in old world.wardrobe.pieces.size..world.wardrobe.pieces.size {
+    can_grow
+      or (world.wardrobe.pieces[i].origin.parent is none
+        and season.is_time_for_wild_clipping(world.now))
+  }
+
+  claim if not can_grow { bare_hooks(world.wardrobe) == bare_hooks(old world.wardrobe) }
+
+  if clock.is_daytime(world.now) and not world.is_molting() {
+    // The jars come first, so that a piece doesn't grow in the hour that it's saved.
+    world.wardrobe.grow_in_jars()
+    grow_outfit(edit world)
+  }
+
+  follow_calendar(edit world)
+}
+
+// Pieces may have changed or come to be, but she has done nothing, and nor has the player.
+spec fn has_only_passed_time(world: World, earlier: World) -> Bool {
+  identical(world, World {
+    ..earlier,
+    wardrobe: world.wardrobe,
+    diary: world.diary,
+    drops: world.drops,
+  })
+    and world.follows(earlier)
+    and world.wardrobe.has_shell_of(earlier.wardrobe)
+    and world.wardrobe.has_ribbons_of(earlier.wardrobe)
 }
 
 fn grow_outfit(edit world: World) {
@@ -238,11 +274,16 @@ fn follow_calendar(edit world: World) {
   spec is_due = season.is_time_for_wild_clipping(old world.now)
   claim if is_due and old world.wardrobe.on_sand().size < 6 {
     world.wardrobe.pieces.size == before.size + 1
+      and world.wardrobe.pieces[..before.size] == before
+      and world.wardrobe.pieces[before.size].origin.parent is none
       and world.wardrobe.pieces[before.size].origin.species == world.season().wild_clipping
       and world.wardrobe.pieces[before.size].place == :sand(600)
   } else {
     identical(world.wardrobe, old world.wardrobe)
   }
+
+  claim has_only_passed_time(world, old world)
+  claim if (old world).is_consistent() { world.is_consistent() }
 
   if season.minutes_into(world.now) == 0 { world.note(:new_season(world.season())) }
   if not season.is_time_for_wild_clipping(world.now) { return }

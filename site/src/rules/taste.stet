@@ -39,6 +39,10 @@ pub fn score(piece: Piece, around: Surroundings) -> Int {
   appraise(piece.origin.species, piece.size, around).score()
 }
 
+pub proof fn ribbon_never_changes_a_score(piece: Piece, around: Surroundings) {
+  claim score(Piece { ..piece, has_ribbon: not piece.has_ribbon }, around) == score(piece, around)
+}
+
 // Puts her favorite first. Pieces that tie stay in the order given.
 pub fn ranked(pieces: [Piece], around: Surroundings) -> List<Piece> {
   claim is_permutation(result, pieces)

@@ -136,7 +136,7 @@ pub fn World.note(edit self, news: News) {
 pub fn World.offer(edit self, species: Species, position: Position) -> PieceId? {
   claim @follows(old self)
     and identical(self, World { ..old self, wardrobe: @wardrobe, drops: @drops })
-  claim @wardrobe.has_shell_of(old @wardrobe)
+  claim @wardrobe.has_shell_of(old @wardrobe) and @wardrobe.has_ribbons_of(old @wardrobe)
   claim if (old self).is_consistent() { @is_consistent() }
   claim (result is none) == (old @wardrobe.on_sand().size >= most_on_sand)
   claim if result is some(id) {
