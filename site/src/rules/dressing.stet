@@ -142,6 +142,10 @@ fn put_on(edit wardrobe: Wardrobe, id: PieceId, daylight: Surroundings) {
   best = free.max_by(hook => comfort.on_hook(wardrobe.pieces[id], hook, worn, daylight))
   _ = wardrobe.fasten(id, best else panic("there's room, so a hook is free"))
   prove every hook: Hook {
+    if wardrobe.is_free(hook) { free.has(hook) }
+  }
+
+  prove every hook: Hook {
     comfort.on_hook(before[id], hook, wardrobe.worn(), daylight)
       == comfort.on_hook(before[id], hook, worn, daylight)
   } by {
