@@ -29,6 +29,9 @@ pub type Playthrough { pub readonly world: World }
         and (piece.place == was.place or was.place == :jar)
     }
   }
+  claim every method except [step, skip_to_molt, offer_again, tie_ribbon, untie_ribbon, release] {
+    @world.wardrobe.pieces[..old @world.wardrobe.pieces.size] == old @world.wardrobe.pieces
+  }
   // Only the player ties or unties a ribbon.
   claim every method except [tie_ribbon, untie_ribbon, release] {
     @world.wardrobe.has_ribbons_of(old @world.wardrobe)
