@@ -14,6 +14,21 @@ test "a reload keeps the tank, the time, and a clipping that she hasn't reached 
   expect becomes_true(5s, () => caption(tab).starts_with("She fastened Pearl the red dulse"))
 }
 
+const older_save: Str = embed "rules/samples/day_15.json"
+
+test "an older save opens in its season, with its outfit and album, and four empty jars" {
+  tab = open_game()
+  tab.store(:local, "crab", older_save, is_heard: false)
+  tab.reload()
+  expect tab.texts(css(".season, .date")) == ["Autumn", "Day 15, 12:00"]
+  expect tab.count(css(".piece")) == 9 and tab.count(css(".toast, .ribbon")) == 0
+  expect tab.count(css(".jar.vacant")) == 4
+  tab.click("Album")
+  expect tab.count(css(".molt")) == 4
+  tab.click("Families")
+  expect tab.texts(css(".member small")).count(place => place == "waiting on the sand") == 2
+}
+
 test "each move is saved at once" {
   tab = open_game()
   tab.type("Brightness", "35")

@@ -23,6 +23,16 @@ test "an older save opens in autumn, with all that it had" {
   expect (world.album.molts.size, world.album.awards.size, world.diary.size) == (4, 4, 43)
 }
 
+test "an older save is written back just as it was, but for the new fields" {
+  text = each(mid_molt, day_15)
+  var written = json.encode(read_save(text) else panic("it's a good save"))
+  for field in [`,"has_ribbon":false`, `,"saved":[]`, `,"drops":[]`] {
+    written = written.replace(field, "")
+  }
+
+  expect written == text.trim()
+}
+
 test "an older save from day 15 gets its first wild clipping on day 19" {
   var world = read_save(day_15) else panic("it's a good save")
   while world.now < time(20, 0, 0) { routine.step(edit world) }
