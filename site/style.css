@@ -67,7 +67,8 @@
   gap: 12px;
 }
 
-.game :is(h1, h2, h3) { margin-block: 0 }
+/* A question keeps the look's own margin, without which it runs into the line under it. */
+.game :is(h1, h2, h3):where(:not(.confirm *)) { margin-block: 0 }
 .panel h2 { font: 700 1.25rem var(--font-heading) }
 
 /* In a short window the tank shrinks, so that the clippings under it stay in view. */

@@ -1,5 +1,5 @@
 import test_tabs { BrowserTab, TestColor, css, role, wait }
-import ./helpers { caption, is_shell, open_game, open_saved, tank_color }
+import ./helpers { caption, is_shell, open_game, open_saved, tank_color, with_two_jars }
 import ./rules/helpers as rules
 import ./rules/world { World }
 
@@ -108,4 +108,23 @@ test "what she wears is drawn on her in the tank, on the right hooks" {
   expect lemon.r > 180 and lemon.g > 150 and lemon.b < 100
   tube = tank_color(tab, 724.0, 458.0)
   expect tube.b > tube.g + 40 and tube.r > tube.g + 20
+}
+
+test "a question has clear space between it and the line below, on a phone and on a desktop" {
+  set_time_limit(2m)
+  tab = open_saved(with_two_jars())
+  for width in [390, 1280] {
+    tab.resize(width, 800)
+    tab.click("Untie the ribbon on Otis")
+    expect space_under_question(tab) >= 8.0
+    for label in ["Keep it", "How it works", "Start over"] { tab.click(label) }
+    expect space_under_question(tab) >= 8.0
+    for label in ["Keep her", "Close"] { tab.click(label) }
+  }
+}
+
+fn space_under_question(tab: BrowserTab) -> F64 {
+  wait(400ms)
+  question = tab.bounding_box(css(".confirm h2"))
+  tab.bounding_box(css(".confirm p")).y - (question.y + question.height)
 }
