@@ -30,6 +30,7 @@ pub fn whereabouts(piece: Piece) -> Text {
 // A living piece's age and ancestry, and the molts that it has come through.
 pub fn history(piece: Piece, pieces: [Piece], now: Minute) -> Text {
   ancestry = match piece.origin.parent {
+    some(parent) if piece.origin.is_cutting => "was cut from {pieces[parent].origin.name}"
     some(parent) => "budded from {pieces[parent].origin.name}"
     none => "came as a clipping"
   }

@@ -33,6 +33,14 @@ pub fn run_hours(edit world: World, hours: Int) {
   for _ in 0..hours * 12 { routine.step(edit world) }
 }
 
+pub fn run_until(edit world: World, now: Int) {
+  while world.now < now { routine.step(edit world) }
+}
+
+pub fn latest_news(world: World, count: Int) -> List<Text> {
+  world.diary[world.diary.size - count..].map(entry => entry.news.sentence(world.wardrobe.pieces))
+}
+
 pub fn finish_molt(edit world: World) {
   while world.is_molting() { routine.step(edit world) }
 }
@@ -63,4 +71,21 @@ pub fn random_surroundings(edit rng: Rng) -> Surroundings {
     danger: rng.below(101),
     season: Season.all[rng.below(Season.all.size)],
   }
+}
+
+// It's 02:00 on day 8. She wears piece 1, Mabel II, a bud of size 100 that has come through two
+// molts and has a ribbon. Mabel was left on an old shell, and Mabel III withered.
+pub fn with_old_favorite() -> World {
+  var wardrobe = wearing([(:lettuce, :crown, 80)])
+  for hook in [Hook.left_brow, :right_brow] { _ = wardrobe.bud(0, hook, time(1, 10, 0)) }
+  wardrobe.retire(2, :withered)
+  for _ in 0..2 {
+    wardrobe.molt()
+    _ = wardrobe.fasten(1, :crown)
+    wardrobe.harden()
+  }
+
+  _ = wardrobe.resize(1, 100)
+  _ = wardrobe.tie_ribbon(1)
+  World { seed: 1, now: time(8, 2, 0), next_molt: time(10, 9, 0), wardrobe }
 }

@@ -19,7 +19,7 @@ pub fn for_clipping(earlier: Size) -> Text {
   if round == 1 { name } else { "{name}-{round}" }
 }
 
-// The name for a bud whose family already has this many members.
+// The name for a bud or a cutting whose family already has this many members.
 pub fn for_bud(founder: Str, members: Size) -> Text { "{founder} {roman(members + 1)}" }
 
 fn roman(number: Int) -> Text {

@@ -22,6 +22,7 @@ pub type News =
   | drifted_in(PieceId)
   | saved_from(PieceId, Fate)
   | hardened_and_saved(kept: Int, left: Int, saved: Int)
+  | cutting_taken(PieceId)
 
 pub News is Json
 
@@ -48,6 +49,8 @@ pub fn News.sentence(self, pieces: [Piece]) -> Text {
     :hardened_and_saved(kept, left, saved) =>
       "Her new shell has set. She kept {kept.with_noun("piece", "pieces")}, "
         + "{saved} went to the nursery, and she left {left} behind."
+    :cutting_taken(id) =>
+      "{introduce(id, pieces)} was cut from {parent_name(id, pieces)}, and went to the nursery."
   }
 }
 

@@ -1,7 +1,7 @@
 // Ribbons and jars, from the piece's side.
 import json
 import random
-import ./helpers { finish_molt, ids, time, wearing }
+import ./helpers { finish_molt, ids, latest_news, run_until, time, wearing }
 import ./hooks { Hook }
 import ./piece { Piece, Place }
 import ./routine
@@ -9,14 +9,6 @@ import ./species { Species }
 import ./tank { Spot, Tank, middle_of }
 import ./wardrobe { Wardrobe }
 import ./world { World, read_save }
-
-fn run_until(edit world: World, now: Int) {
-  while world.now < now { routine.step(edit world) }
-}
-
-fn latest_news(world: World, count: Int) -> List<Text> {
-  world.diary[world.diary.size - count..].map(entry => entry.news.sentence(world.wardrobe.pieces))
-}
 
 fn with_fire_sponge() -> World { World { seed: 1, wardrobe: wearing([(:fire, :crown, 45)]) } }
 

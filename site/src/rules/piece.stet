@@ -7,13 +7,15 @@ import ./tank { Position }
 
 pub const clipping_size = 30
 pub const bud_size = 15
+pub const cutting_size = 15
 pub const full_size = 100
 
 // Pieces are numbered from 0, in the order that they came to be.
 pub type PieceId = Size
 pub type Growth = Int where 1 <= it <= full_size
 
-// What a piece is and where it came from. A clipping has no parent, and is its own founder.
+// What a piece is and where it came from. A clipping has no parent, and is its own founder. A
+// child is a bud, unless the player took it as a cutting.
 pub data Origin {
   name: Text,
   species: Species,
@@ -21,6 +23,7 @@ pub data Origin {
   parent: PieceId?,
   founder: PieceId,
   generation: Int,
+  is_cutting: Bool = false,
 }
 
 // How a piece's story ended.
@@ -37,7 +40,8 @@ pub data Piece {
   has_ribbon: Bool = false,
 }
 
-pub Origin is Json
+// Every piece and photo is in the save, so only a cutting spends any room on saying what it is.
+pub Origin is Json { omits_defaults = true }
 pub Fate is Json
 pub Place is Json
 pub Piece is Json

@@ -21,19 +21,28 @@ pub type Playthrough { pub readonly world: World }
       and @world.next_molt == old @world.next_molt
       and @world.wardrobe.has_shell_of(old @world.wardrobe)
   }
-  // Only her routine changes a piece, but for tying its ribbon or taking it from its jar.
-  claim every method except [step, skip_to_molt] {
+  // Only her routine changes a piece, but for tying its ribbon, taking it from its jar or taking a
+  // cutting from it. `take_cutting` has its own claims for the rules that let it off.
+  claim every method except [step, skip_to_molt, take_cutting] {
     every i, was in old @world.wardrobe.pieces {
       piece = @world.wardrobe.pieces[i]
       piece == Piece { ..was, has_ribbon: piece.has_ribbon, place: piece.place }
         and (piece.place == was.place or was.place == :jar)
     }
   }
-  claim every method except [step, skip_to_molt, offer_again, tie_ribbon, untie_ribbon, release] {
+  claim every method except [
+    step,
+    skip_to_molt,
+    offer_again,
+    tie_ribbon,
+    untie_ribbon,
+    release,
+    take_cutting,
+  ] {
     @world.wardrobe.pieces[..old @world.wardrobe.pieces.size] == old @world.wardrobe.pieces
   }
   // Only the player ties or unties a ribbon.
-  claim every method except [tie_ribbon, untie_ribbon, release] {
+  claim every method except [tie_ribbon, untie_ribbon, release, take_cutting] {
     @world.wardrobe.has_ribbons_of(old @world.wardrobe)
   }
   // A piece with a ribbon is never lost, unless the player releases it.
@@ -60,6 +69,25 @@ pub fn Playthrough.offer(edit self, species: Species, position: Position) -> Pie
 
 pub fn Playthrough.offer_again(edit self, id: PieceId, position: Position) -> Bool {
   @world.offer_again(id, position)
+}
+
+pub fn Playthrough.take_cutting(edit self, parent_id: PieceId) -> PieceId {
+  require parent_id < @world.wardrobe.pieces.size
+  spec before = old @world
+  claim succeeds
+    == (before.activity is not :molting | :picking_over
+      and before.wardrobe.can_spare_a_cutting(parent_id))
+
+  // A cutting that's refused changes nothing.
+  claim if fails {
+    identical(self, old self)
+  } else {
+    result == before.wardrobe.pieces.size
+      and @world.wardrobe.has_cutting_from(parent_id, before.wardrobe, before.now)
+      and identical(@world, World { ..before, wardrobe: @world.wardrobe, diary: @world.diary })
+  }
+
+  @world.take_cutting(parent_id)
 }
 
 pub fn Playthrough.arrange(edit self, tank: Tank) { @world.tank = tank }

@@ -13,7 +13,7 @@ fn has_come_about(news: News, before: World, after: World) -> Bool {
   was = before.wardrobe.pieces
   now = after.wardrobe.pieces
   match news {
-    :moved_in => false
+    :moved_in | :cutting_taken(_) => false
     :fastened(id, hook) => was[id].place is :sand(_) and now[id].place == :hook(hook)
     :swapped(id, loser) =>
       was[id].place is :sand(_) and now[id].is_worn() and is_given_up(now[loser], :replaced)
@@ -59,7 +59,7 @@ fn is_about(news: News, piece: Piece) -> Bool {
     :swapped(a, b) | :overgrew(a, b) => a == piece.id or b == piece.id
     :molted => piece.place is :old_shell(_)
     :hardened(_, _) | :hardened_and_saved(_, _, _) => piece.place == :gone(:left_on_shell)
-    :moved_in | :settled(_) | :new_season(_) | :saved_from(_, _) => false
+    :moved_in | :settled(_) | :new_season(_) | :saved_from(_, _) | :cutting_taken(_) => false
   }
 }
 
@@ -119,8 +119,8 @@ fn goal_named_in(caption: Str, world: World) -> Position? {
   none
 }
 
-// Every few hours the player offers a clipping or moves a ribbon, and about once a day rearranges
-// the whole tank.
+// Every few hours the player offers a clipping, moves a ribbon or tries for a cutting, and about
+// once a day rearranges the whole tank.
 fn meddle(edit game: Playthrough, edit rng: Rng) {
   if rng.below(40) == 0 {
     _ = game.offer(Species.all[rng.below(Species.all.size)], rng.below(1201))
@@ -128,6 +128,13 @@ fn meddle(edit game: Playthrough, edit rng: Rng) {
 
   if rng.below(300) == 0 { rearrange(edit game, edit rng) }
   if rng.below(30) == 0 { use_ribbon(edit game, edit rng) }
+  if rng.below(100) == 0 { try_cutting(edit game, edit rng) }
+}
+
+fn try_cutting(edit game: Playthrough, edit rng: Rng) {
+  parent = rng.choice(game.world.wardrobe.worn()) else return
+  id = game.take_cutting(parent.id) catch _ { return }
+  expect game.world.diary.last()?.news == :cutting_taken(id)
 }
 
 fn use_ribbon(edit game: Playthrough, edit rng: Rng) {
@@ -170,6 +177,7 @@ test "over forty days, the diary, the album and the caption tell just what happe
   }
 
   expect game.world.wardrobe.molts == 13
+  expect game.world.wardrobe.pieces.any(piece => piece.origin.is_cutting)
 }
 
 test "from eleven, however the tank is rearranged, she keeps to her spot and the caption does too" (

@@ -4,7 +4,9 @@ import json { Json }
 import ./clock { Minute }
 import ./hooks { Hook }
 import ./names
-import ./piece { Fate, Growth, Origin, Piece, PieceId, bud_size, clipping_size, weight_of }
+import ./piece {
+  Fate, Growth, Origin, Piece, PieceId, bud_size, clipping_size, cutting_size, weight_of,
+}
 import ./species { Species }
 import ./tank { Position }
 
@@ -12,6 +14,11 @@ pub const ribbon_count = 4
 
 // A piece grows no larger than this in a jar.
 pub const jar_size = 60
+
+pub const smallest_to_cut = 45
+
+// Why a cutting can't be taken.
+pub type Refusal = molting | not_worn | too_small | no_jar | no_ribbon
 
 pub type Wardrobe {
   pub readonly pieces: List<Piece> = [],
@@ -34,7 +41,9 @@ pub type Wardrobe {
     if piece.has_ribbon { piece.place is not :gone(_) } else { piece.place != :jar }
   }
   claim @pieces.count(piece => piece.has_ribbon) <= 4
-  claim every method except [tie_ribbon, untie_ribbon, release] { @has_ribbons_of(old self) }
+  claim every method except [tie_ribbon, untie_ribbon, release, take_cutting] {
+    @has_ribbons_of(old self)
+  }
   claim @molts >= 0
   claim every method { @keeps_record_of(old self) }
   // Only a molt and its hardening change what she can carry.
@@ -276,25 +285,83 @@ pub fn Wardrobe.bud(edit self, parent_id: PieceId, hook: Hook, now: Minute) -> P
       and child.age(now) == 0
       and child.size == bud_size
       and child.molts_survived == 0
+      and not child.origin.is_cutting
   }
 
   parent = @pieces[parent_id]
   is_light_enough = weight_of(parent.origin.species, bud_size) <= @spare()
   if not parent.is_worn() or not @is_free(hook) or not is_light_enough { return none }
 
+  id = @pieces.size
+  origin = @next_child_of(parent, now, is_cutting: false)
+  @pieces.push(Piece { id, origin, place: :hook(hook), size: bud_size })
+  id
+}
+
+fn Wardrobe.next_child_of(self, parent: Piece, now: Minute, is_cutting: Bool) -> Origin {
   founder = parent.origin.founder
-  origin = Origin {
+  Origin {
     name: names.for_bud(@pieces[founder].origin.name, @family(founder).size),
     species: parent.origin.species,
     born: now,
-    parent: parent_id,
+    parent: parent.id,
     founder,
     generation: parent.origin.generation + 1,
+    is_cutting,
+  }
+}
+
+// Starts a worn piece's child in a jar. Like every piece there, it needs a ribbon of its own.
+pub fn Wardrobe.take_cutting(edit self, parent_id: PieceId, now: Minute) -> PieceId {
+  require parent_id < @pieces.size
+  claim succeeds == (old self).can_spare_a_cutting(parent_id)
+  claim if fails {
+    identical(self, old self)
+  } else {
+    result == old @pieces.size and @has_cutting_from(parent_id, old self, now)
   }
 
+  parent = copy @pieces[parent_id]
+  if not parent.is_worn() { fail Refusal.not_worn }
+  if parent.size < smallest_to_cut { fail Refusal.too_small }
+  if @in_jars().size >= ribbon_count { fail Refusal.no_jar }
+  if @ribboned().size >= ribbon_count { fail Refusal.no_ribbon }
+
   id = @pieces.size
-  @pieces.push(Piece { id, origin, place: :hook(hook), size: bud_size })
+  origin = @next_child_of(parent, now, is_cutting: true)
+  @pieces[parent_id].size -= cutting_size
+  @pieces.push(Piece { id, origin, place: :jar, size: cutting_size, has_ribbon: true })
   id
+}
+
+pub spec fn Wardrobe.can_spare_a_cutting(self, parent_id: PieceId) -> Bool {
+  @pieces[parent_id].place is :hook(_)
+    and @pieces[parent_id].size >= 45
+    and @pieces.count(piece => piece.place == :jar) < 4
+    and @pieces.count(piece => piece.has_ribbon) < 4
+}
+
+// The parent has lost 15 in size, and nothing else about it or any other piece has changed. The one
+// new piece is its child, which has just been born in a jar.
+pub spec fn Wardrobe.has_cutting_from(
+  self,
+  parent_id: PieceId,
+  earlier: Wardrobe,
+  now: Minute,
+) -> Bool {
+  child = @pieces.get(earlier.pieces.size) else return false
+  @pieces.size == earlier.pieces.size + 1
+    and @pieces[parent_id].size == earlier.pieces[parent_id].size - 15
+    and every i, was in earlier.pieces {
+      @pieces[i] == if i == parent_id { Piece { ..was, size: @pieces[i].size } } else { was }
+    }
+    and child.origin.parent == parent_id
+    and child.origin.is_cutting
+    and child.origin.born == now
+    and child.place == :jar
+    and child.size == 15
+    and child.molts_survived == 0
+    and child.has_ribbon
 }
 
 // She backs out of her shell, and all that she wore stays on it.

@@ -9,7 +9,7 @@ import ./piece { Growth, Piece, PieceId }
 import ./season { Season }
 import ./species { Species }
 import ./tank { Position, Spot, Surroundings, Tank }
-import ./wardrobe { Wardrobe }
+import ./wardrobe { Refusal, Wardrobe }
 
 pub const most_on_sand = 6
 const diary_length = 60
@@ -171,6 +171,16 @@ pub fn World.offer_again(edit self, id: PieceId, position: Position) -> Bool {
   @wardrobe.take_from_jar(id, clear_of_walls(position))
   @note_drop(id)
   true
+}
+
+// Takes a cutting from a worn piece, or fails with the reason that it can't.
+pub fn World.take_cutting(edit self, parent_id: PieceId) -> PieceId {
+  require parent_id < @wardrobe.pieces.size
+
+  if @is_molting() { fail Refusal.molting }
+  id = @wardrobe.take_cutting(parent_id, @now)
+  @note(:cutting_taken(id))
+  id
 }
 
 pub fn World.is_sand_full(self) -> Bool { @wardrobe.on_sand().size >= most_on_sand }

@@ -1,3 +1,4 @@
+import ./biography
 import ./helpers { finish_molt, ids, time }
 import ./routine
 
@@ -31,6 +32,14 @@ test "an older save is written back just as it was, but for the new fields" {
   }
 
   expect written == text.trim()
+}
+
+test "in an older save, every bud still budded from its parent" {
+  world = read_save(day_15) else panic("it's a good save")
+  pieces = world.wardrobe.pieces
+  buds = pieces.filter(piece => piece.origin.parent is not none)
+  expect not buds.is_empty()
+  expect buds.all(bud => biography.history(bud, pieces, world.now).contains(" budded from "))
 }
 
 test "an older save from day 15 gets its first wild clipping on day 19" {
