@@ -80,6 +80,9 @@
   .game { padding: 0 10px 20px }
   .game > main { grid-template-columns: minmax(0, 1fr) }
   .sidebar { grid-template-columns: repeat(auto-fit, minmax(min(340px, 100%), 1fr)) }
+
+  /* A cutting can make the nursery taller, which mustn't push its button off the screen. */
+  .stage:has(+ .sidebar .cutting-button:focus) { overflow-anchor: none }
 }
 
 @media (max-width: 720px) {

@@ -3,10 +3,11 @@ import storage
 import widgets/dialog
 import widgets/toasts
 import ./rules/clock
-import ./rules/piece { PieceId }
+import ./rules/piece { Piece, PieceId }
 import ./rules/playthrough { Playthrough }
 import ./rules/species { Species }
 import ./rules/tank { Position, Tank }
+import ./rules/wardrobe { Refusal, smallest_to_cut }
 import ./rules/world { World, read_save }
 
 // At normal speed, a day in the tank takes just under a minute.
@@ -140,12 +141,13 @@ fn say_sand_is_full() {
 }
 
 pub fn tie_ribbon(id: PieceId) {
-  if not @playthrough.tie_ribbon(id) {
-    wearers = @world.wardrobe.ribboned().map(piece => piece.origin.name).join(", ")
-    toasts.show("All four ribbons are in use ({wearers}). Untie one first.", kind: :warning)
-  }
-
+  if not @playthrough.tie_ribbon(id) { toasts.show(no_ribbon_text(), kind: :warning) }
   save()
+}
+
+fn no_ribbon_text() -> Text {
+  wearers = @world.wardrobe.ribboned().map(piece => piece.origin.name).join(", ")
+  "All four ribbons are in use ({wearers}). Untie one first."
 }
 
 // Untying a piece that's in a jar releases it, so that needs a yes.
@@ -170,6 +172,26 @@ pub action untie_ribbon(id: PieceId) {
   if is_sure and @world.seed == seed and @world.wardrobe.pieces.get(id)?.origin == piece.origin {
     @playthrough.release(id)
     save()
+  }
+}
+
+pub fn take_cutting(parent_id: PieceId) {
+  _ = @playthrough.take_cutting(parent_id) catch reason {
+    return toasts.show(refusal_text(reason, @world.wardrobe.pieces[parent_id]), kind: :warning)
+  }
+
+  save()
+}
+
+fn refusal_text(reason: Refusal, parent: Piece) -> Text {
+  name = parent.origin.name
+  match reason {
+    :molting => "She’s molting. Wait until her new shell has set to take a cutting."
+    :not_worn => "She isn’t wearing {name}, so there’s no cutting to take."
+    :too_small =>
+      "{name} is too small, at size {parent.size}. A cutting needs size {smallest_to_cut} or more."
+    :no_jar => "No jar is empty. A cutting needs a jar and a ribbon of its own."
+    :no_ribbon => "A cutting needs a ribbon. {no_ribbon_text()}"
   }
 }
 

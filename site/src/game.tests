@@ -105,12 +105,13 @@ test "a tab that can't read another's save stops, says so once, and leaves that 
   expect tab.has_text(css(".toast"), "Reload this page")
 }
 
-type Move = let_time_pass | offer | slide | pause | hurry | skip | start_over
+type Move = let_time_pass | offer | take_cutting | slide | pause | hurry | skip | start_over
 
 fn make(move: Move, tab: BrowserTab) {
   match move {
     :let_time_pass => wait(3s)
     :offer => tab.click("Offer Red dulse")
+    :take_cutting => for label in ["Mabel", "Take a cutting from Mabel"] { tab.click(label) }
     :slide => tab.type("Brightness", "35")
     :pause => tab.click("Pause")
     :hurry => tab.click("Fast")

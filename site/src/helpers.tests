@@ -35,6 +35,11 @@ pub fn open_saved(world: World) -> BrowserTab {
   tab
 }
 
+pub fn open_page_of(tab: BrowserTab, name: Str) {
+  for label in ["Album", "Families"] { tab.click(label) }
+  tab.click(css(".member .name", text: name))
+}
+
 pub fn saved_world(tab: BrowserTab) -> World {
   read_save(tab.stored(:local, "crab") else "") else panic("the page has saved")
 }

@@ -77,7 +77,7 @@
 }
 
 .story :global(.ribbon) { margin-right: 3px }
-.story :global(.ribbon-button) { margin: 5px 0 2px }
+.story .row { margin: 5px 0 2px }
 
 /* The mood goes under the name, so that a long one with a ribbon doesn't push out the score. */
 @media (max-width: 420px) {

@@ -1,6 +1,7 @@
 // What she's wearing, in the order that she ranks it.
 import fields
 import extra/data_table
+import ./cutting { CuttingButton }
 import ./game
 import ./photo { Photo }
 import ./ribbon { RibbonButton, RibbonMark }
@@ -67,7 +68,7 @@ pub view Outfit() {
       <Story piece={piece}/>
     } else if not @rankings.is_empty() {
       <p class="hint muted">
-        "Her score is cover + protection − burden, where she is now. Click a name for its story, and to tie a ribbon on it."
+        "Her score is cover + protection − burden, where she is now. Click a name for its story, and to tie a ribbon or take a cutting."
       </p>
     }
   </section>
@@ -135,6 +136,6 @@ view Story(piece: Piece) {
         {biography.wishes(piece.origin.species, gets, @daylight.season)}
       }
     </p>
-    <RibbonButton piece={piece}/>
+    <div class="row"><RibbonButton piece={piece}/><CuttingButton piece={piece}/></div>
   </div>
 }

@@ -1,6 +1,8 @@
 import json
 import test_tabs { BrowserTab, becomes_true, css, wait }
-import ./helpers { caption, open_game, open_saved, saved_world, tank_color, with_two_jars }
+import ./helpers {
+  caption, open_game, open_page_of, open_saved, saved_world, tank_color, with_two_jars,
+}
 import ./rules/helpers as rules
 import ./rules/tank { middle_of }
 import ./rules/world { World }
@@ -15,11 +17,6 @@ fn ribboned_in_ranking(tab: BrowserTab) -> List<Text> {
 fn shows_bow(tab: BrowserTab) -> Bool {
   color = tank_color(tab, 570.0, 453.0)
   color.b > 200 and color.b > color.r + 100
-}
-
-fn open_page_of(tab: BrowserTab, name: Str) {
-  for label in ["Album", "Families"] { tab.click(label) }
-  tab.click(css(".member .name", text: name))
 }
 
 test "the keyboard ties a ribbon from a story, and it shows in the tank and beside the name" {

@@ -34,7 +34,7 @@
 
 h3 { font: 700 1.35rem var(--font-heading) }
 
-.profile :global(.ribbon-button) { margin-top: 8px }
+.profile .row { margin-top: 8px }
 
 h4 {
   margin: 14px 0 0;

@@ -1,6 +1,7 @@
 // The family tree of every clipping, and the photos in which a chosen family appears.
 import extra/tree_view
 import extra/viewers/trees
+import ../cutting { CuttingButton }
 import ../game
 import ../ribbon { RibbonButton, RibbonMark }
 import ../rules/biography
@@ -68,7 +69,9 @@ view Profile(piece: Piece) {
       {biography.history(piece, @pieces, game.world.now)}
       " {if piece.is_alive() { "It’s" } else { "Its fate:" }} {biography.whereabouts(piece)}."
     </p>
-    if piece.is_alive() { <RibbonButton piece={piece}/> }
+    if piece.is_alive() {
+      <div class="row"><RibbonButton piece={piece}/><CuttingButton piece={piece}/></div>
+    }
     <h4>"The house of {@founder.origin.name}, founded on day {clock.day(@founder.origin.born)}"</h4>
     <p class="summary">{family.summary(@members)}</p>
     if @appearances.all(appearance => appearance.look is none) {
