@@ -85,5 +85,12 @@ view Guide() {
       "It grows there by day, up to size 60, until you offer it again as you would a clipping. "
       "Untying a piece that’s in a jar releases it for good."
     </p>
+    <h3>"A cutting gives it an heir"</h3>
+    <p>
+      "Take one from a piece that she wears, in its story or on its page in the album. "
+      "The piece has to be size 45 or more, and loses 15. "
+      "Its child starts in a jar at size 15, with a ribbon of its own, to raise and offer later. "
+      "So you need an empty jar and a spare ribbon, and can’t take one during a molt."
+    </p>
   </div>
 }

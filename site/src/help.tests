@@ -35,6 +35,14 @@ test "the guide gives each season's colors and wild clipping" {
   ]
 }
 
+test "the guide says what a cutting needs and costs" {
+  tab = open_game()
+  tab.click("How it works")
+  for words in ["size 45 or more, and loses 15", "an empty jar and a spare ribbon"] {
+    expect tab.has_text(css(".guide"), words)
+  }
+}
+
 test "a new crab doesn't inherit the piece that was picked out on the last one" {
   tab = open_game()
   tab.click("Mabel")
