@@ -43,3 +43,39 @@ The other limits needn't worry a player. An edited save with a far-off molt does
 a skip, but play can't make one. Tabs left running the pages from before seasons and before cuttings
 didn't do the harm that README.md warns of: played, they saved nothing, and the ribbon and "was cut
 from" were kept. Both were built again with today's toolchain, so ones that were shipped may differ.
+
+## 2027-01-09, at d177387, where the last review didn't look
+
+**One bug found.** The four questions above still stand, and there are no new ones.
+
+### Bug: an outfit that earns a rosette just as a molt begins doesn't win it
+
+- **Input.** Pause a new tank in its first hour. In the browser's local storage, set the `seed` in
+  "crab" to 152, which any new crab might be given, and reload. Offer nothing, and wait or skip
+  until her second molt is over. At 09:00 on day 7, as that molt begins, Mabel VIII buds onto her
+  last free hook. (In a test, this game is `World(152)`, and that time is minute 9180.)
+- **The right answer.** She wins "Fully Booked", whose goal in the album is "Fill all nine hooks."
+  She wears all nine pieces for 55 minutes. "Her outfit" lists them, and so does the album's page
+  for molt 2, whose "Before" photo has all nine.
+- **What it did.** There was no notice, and the album says "Not won yet". She carried five pieces
+  over, so the outfit was gone. Left alone, she doesn't win that rosette until day 23.
+- **How often.** In 1,000 games with no moves (seeds 0 to 999), 33 had a rosette passed over like
+  this in their first two molts. Some won it a few hours later, with the pieces that she carried
+  over, and others not for days. "Evergreen" (seed 97) and "Dynasty" (seed 31) are passed over too,
+  as is "Suit of Armor" (seed 40, with four tube sponges offered at the start). Seed 152 was seen on
+  the built page, both by waiting and by skipping, and the rest by running the rules.
+
+### Tried and found sound, on the built page in Chromium
+
+- Families of 12 and 21 generations, bred by play over 96 and 200 days, at 390 and 1280 px. Every
+  piece has its row at the right depth. From about the 15th generation, names are reached by
+  scrolling the tree sideways.
+- Storage blocked by the browser, storage cleared during play, and going Back to a tank that another
+  window had played on.
+- Each chapter of a long game's album left open while another window starts over. Time keeps its
+  speed after starting over three times.
+- Moving the scenery after aiming the menu at it, letting go of the lamp off its rail, and the
+  sliders by keyboard. The focus stays on a name while her ranking reorders.
+- Drags by the right and middle buttons, Escape or a second finger during a drag, a swipe that
+  begins on a clipping, and a double click or tap on the first of two jars.
+- A phone on its side, and forced colors with reduced motion.
