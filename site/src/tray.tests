@@ -1,5 +1,7 @@
 import test_tabs { BrowserTab, becomes_true, css, wait }
-import ./helpers { caption, is_shell, open_game, open_saved, point_in_tank, tank_color }
+import ./helpers {
+  caption, is_shell, open_game, open_saved, point_in_tank, saved_world, tank_color,
+}
 import ./rules/helpers as rules
 import ./rules/tank { Tank, spot_at }
 import ./rules/world { World, read_save }
@@ -119,4 +121,16 @@ test "the keyboard reaches every spot that a drag does, however the scenery is a
   tab.type("Drop it", "Beside her")
   tab.press_in("Offer Red dulse", "enter")
   expect spot_of_last_clipping(tab) == 2
+}
+
+test "six clippings that are offered beside her all lie in her spot, though she's at its edge" {
+  (position, spot) = each((700, 2), (715, 3))
+  tab = open_saved(World { ..World(1), position, busy_until: 1000 })
+  tab.click("Pause")
+  for _ in 0..6 {
+    tab.click("Offer Red dulse")
+    expect spot_of_last_clipping(tab) == spot
+  }
+
+  expect saved_world(tab).wardrobe.on_sand().size == 6
 }
