@@ -4,7 +4,7 @@ import ./hooks { Hook }
 import ./piece { Piece, Place }
 import ./routine
 import ./species { Species }
-import ./tank { Position, Scenery }
+import ./tank { Position, Scenery, spot_at }
 import ./taste
 import ./world { World }
 
@@ -42,4 +42,55 @@ test "from the reef, she trades Hugo VIII for a fire sponge that's on the sand" 
   expect world.around().scenery == :sand
   expect world.diary.last()?.news.sentence(world.wardrobe.pieces)
     == "She took off Hugo VIII to make room for {sponge.title()}."
+}
+
+type Gift = clipping | from_jar | wild
+
+test "she stops at the first stride that has a piece within 90 and in her spot, by day or night" (
+  start: Position,
+  aim: Position,
+  gift: Gift,
+  is_night: Bool,
+) {
+  now = if gift == :wild {
+    time(7, 5, 55)
+  } else if is_night {
+    time(7, 0, 0)
+  } else {
+    time(7, 9, 0)
+  }
+
+  var world = World { ..World(1), now, next_molt: time(10, 9, 0), position: start }
+  _ = world.wardrobe.tie_ribbon(0)
+  world.wardrobe.retire(0, :withered)
+  match gift {
+    :clipping => _ = world.offer(:dulse, aim)
+    :from_jar => _ = world.offer_again(0, aim)
+    :wild => {}
+  }
+
+  lies_at = if gift == :wild { 600 } else { aim.clamp(70, 1130) }
+  var stop = start
+  while (lies_at - stop).abs() > 90 or spot_at(stop) != spot_at(lies_at) {
+    stop += (lies_at - stop).clamp(-24, 24)
+  }
+
+  routine.step(edit world)
+  id = world.next_to_fetch()?.id else panic("it's on the sand")
+  while world.wardrobe.pieces[id].is_loose() { routine.step(edit world) }
+  expect world.position == stop
+}
+
+test "wherever she stands, six pieces that are dropped beside her land apart, in reach and in her spot" {
+  for position in 160..=1040 {
+    var world = World { ..World(1), position }, places = List<Int>()
+    for _ in 0..6 {
+      places.push(world.within_reach())
+      _ = world.offer(:dulse, world.within_reach())
+    }
+
+    expect places.all(place => spot_at(place) == world.spot() and (place - position).abs() <= 90)
+    places.sort()
+    for i in 1..6 { expect places[i] - places[i - 1] >= 15 }
+  }
 }

@@ -13,6 +13,9 @@ pub type Playthrough { pub readonly world: World }
   claim every method {
     if is_on_schedule(old @world) { is_on_schedule(@world) }
   }
+  claim every method {
+    if (old @world).inspects_in_its_spot() { @world.inspects_in_its_spot() }
+  }
   // Only her own routine moves her or the clock, or changes what she can carry.
   claim every method except [step, skip_to_molt] {
     @world.now == old @world.now

@@ -109,6 +109,11 @@ pub fn step(edit world: World) {
     daylight == daylight_at(old world.now + step_minutes, old world)
   }
 
+  // No piece leaves the sand, to be worn or turned down, unless she's in the spot where it lies.
+  claim if (old world).inspects_in_its_spot() {
+    world.inspects_in_its_spot() and has_judged_only_here(world, old world)
+  }
+
   // Nothing goes around the functions whose claims say how she chooses.
   claim never uses Wardrobe.fasten except [dressing.put_on]
   claim never uses Wardrobe.retire except [dressing.try_on, growth.grow, growth.spread]
@@ -137,6 +142,14 @@ spec fn surroundings_at(now: Int, world: World) -> Surroundings {
   is_lamp_on = 5 * 60 <= now % (24 * 60) < 23 * 60
   day = daylight_at(now, world)
   if is_lamp_on or day.light < 5 { day } else { Surroundings { ..day, light: 5 } }
+}
+
+spec fn has_judged_only_here(world: World, earlier: World) -> Bool {
+  every i, was in earlier.wardrobe.pieces {
+    if was.place is :sand(position) and world.wardrobe.pieces[i].place != was.place {
+      tank.spot_at(position) == tank.spot_at(earlier.position)
+    }
+  }
 }
 
 // Where one step can take a piece. It never moves from hook to hook, and it counts another molt
@@ -169,6 +182,10 @@ fn act(edit world: World) {
       and every i, was in old world.wardrobe.pieces { can_become(was, world.wardrobe.pieces[i]) }
   }
 
+  claim if (old world).inspects_in_its_spot() {
+    world.inspects_in_its_spot() and has_judged_only_here(world, old world)
+  }
+
   // She never puts on a piece that's more burden than help, and never lets a good one go while she
   // has room for it.
   claim every i, was in old world.wardrobe.pieces {
@@ -197,6 +214,7 @@ pub fn skip_to_molt(edit world: World) {
   claim world.wardrobe.has_ribbons_of(old world.wardrobe)
   claim if (old world).is_consistent() { world.is_consistent() }
   claim if is_on_schedule(old world) { is_on_schedule(world) }
+  claim if (old world).inspects_in_its_spot() { world.inspects_in_its_spot() }
 
   while not world.is_molting() { step(edit world) }
 }

@@ -75,6 +75,15 @@ pub fn World.is_consistent(self) -> Bool {
     )
 }
 
+// Any piece that she's inspecting lies in the spot where she stands. A crab from an older save may
+// not be like this until she has finished with that piece.
+pub spec fn World.inspects_in_its_spot(self) -> Bool {
+  if @activity is :inspecting(id) {
+    @wardrobe.pieces.get(id)?.place is some(:sand(position))
+      and tank.spot_at(position) == tank.spot_at(@position)
+  }
+}
+
 // Gives none for text that isn't a world, or is one that no game could have come to.
 pub fn read_save(text: Str) -> World? {
   claim if result is some(world) { world.is_consistent() }
@@ -85,7 +94,7 @@ pub fn read_save(text: Str) -> World? {
 
 // She arrives with two passengers from her home reef.
 pub fn World.new(seed: u32) -> World {
-  claim result.is_consistent()
+  claim result.is_consistent() and result.inspects_in_its_spot()
 
   var world = World { seed }
   world.arrive_with(:lettuce, :left_shoulder, 55)
@@ -204,6 +213,8 @@ pub fn World.dropped_at(self, piece: Piece) -> Minute {
 
 // A place within her reach, for a piece that wasn't aimed. Each lands apart from the last few.
 pub fn World.within_reach(self) -> Position {
+  claim tank.spot_at(clear_of_walls(result)) == tank.spot_at(@position)
+
   offsets = [85, -85, 50, -50, 15, -20]
   places: List<Position> = List.filled_by(offsets.size, i => {
     (@position + offsets[(@wardrobe.pieces.size + i) % offsets.size]).clamp(0, tank.width)
