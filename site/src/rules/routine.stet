@@ -378,9 +378,10 @@ fn settle(edit world: World) {
   if last_time?.news != :settled(scenery) { world.note(:settled(scenery)) }
 }
 
+// She judges by the spot that she's in, so it isn't enough to reach a piece from next door.
 fn fetch(edit world: World, clipping: Piece) {
   :sand(position) = clipping.place else return
-  if (position - world.position).abs() > reach {
+  if (position - world.position).abs() > reach or tank.spot_at(position) != world.spot() {
     _ = walk_to(edit world, position)
   } else if world.now - world.dropped_at(clipping) < sinking_time {
     world.activity = :resting

@@ -211,15 +211,21 @@ pub fn World.dropped_at(self, piece: Piece) -> Minute {
   @drops.first_where(drop => drop.id == piece.id)?.at else piece.origin.born
 }
 
-// A place within her reach, for a piece that wasn't aimed. Each lands apart from the last few.
+// A place within her reach and in her spot, for a piece that wasn't aimed. Each lands apart from
+// the last few.
 pub fn World.within_reach(self) -> Position {
   claim tank.spot_at(clear_of_walls(result)) == tank.spot_at(@position)
 
-  offsets = [85, -85, 50, -50, 15, -20]
-  places: List<Position> = List.filled_by(offsets.size, i => {
-    (@position + offsets[(@wardrobe.pieces.size + i) % offsets.size]).clamp(0, tank.width)
-  })
-
+  usual = [85, -85, 50, -50, 15, -20]
+  offsets = List.filled_by(usual.size, i => usual[(@wardrobe.pieces.size + i) % usual.size])
   on_sand = @wardrobe.on_sand()
-  places.first_where(place => on_sand.all(piece => piece.place != :sand(place))) else places[0]
+
+  // Near the edge of her spot some of those are next door, so the gaps between them are used too.
+  for offset in offsets + [68, -68, 33, -35] {
+    place = (@position + offset).clamp(0, tank.width)
+    is_taken = on_sand.any(piece => piece.place == :sand(place))
+    if tank.spot_at(place) == @spot() and not is_taken { return place }
+  }
+
+  @position
 }
