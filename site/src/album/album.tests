@@ -50,6 +50,24 @@ test "a rosette is announced once, and its look goes in the album" {
   expect tab.is_visible("She has won 1 of 9.") and tab.texts(css(".won h3")) == ["Harlequin"]
 }
 
+test "a rosette that's earned as a molt begins is announced and kept, by waiting or by skipping" {
+  set_time_limit(2m)
+  var world = World(152)
+  rules.run_until(edit world, rules.time(7, 8, 30))
+  tab = open_saved(world)
+  if each(true, false) { tab.click("Skip to molt") }
+  expect becomes_true(3s, () => tab.is_visible("Molting now"))
+  wait(1s)
+  expect tab.texts(css(".date")) == ["Day 7, 09:00"]
+  expect tab.count(css(".toast")) == 1 and tab.has_text(css(".toast"), "“Fully Booked” rosette")
+
+  tab.reload()
+  for label in ["Album", "Rosettes"] { tab.click(label) }
+  expect tab.texts(css(".won h3")).has("Fully Booked") and tab.count(css(".toast")) == 0
+  photo = tab.attribute(css(".won:nth-child(2) canvas"), "aria-label") else ""
+  expect photo.cut_text("wearing ").1?.split(',').list().size == 9
+}
+
 test "the family tree follows a clipping's descendants, even once the clipping has gone" {
   var wardrobe = rules.wearing([(:tube, :left_knee, 30), (:kelp, :crown, 80)])
   _ = wardrobe.bud(1, :left_brow, 60)

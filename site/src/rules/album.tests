@@ -1,4 +1,4 @@
-import ./helpers { finish_molt, ids, run_hours, wearing }
+import ./helpers { finish_molt, ids, run_hours, run_until, time, wearing }
 import ./routine
 import ./species { Species }
 import ./tank { Tank }
@@ -56,6 +56,23 @@ test "a rosette is won once, by the first look that earns it" {
   }
 
   expect album.awards.map(award => (award.rosette, Int(award.at))) == [(:seeing_red, 20)]
+}
+
+test "an outfit that earns a rosette just as a molt begins wins it then" {
+  (seed, rosette, day) =
+    each((152, Rosette.fully_booked, 7), (97, Rosette.evergreen, 4), (31, Rosette.dynasty, 7))
+  var world = World(u32(seed))
+  run_until(edit world, time(day, 9, 0))
+  expect world.activity == :molting
+  expect world.album.award_for(rosette) == Award { rosette, at: world.now, look: world.look() }
+}
+
+test "a rosette that she earns while picking over her old shell is won as her new shell sets" {
+  var world = World(152)
+  run_until(edit world, time(10, 13, 45))
+  expect Rosette.heirloom.is_earned_by(world.look()) and world.album.award_for(:heirloom) is none
+  routine.step(edit world)
+  expect not world.is_molting() and world.album.award_for(:heirloom)?.at == time(10, 13, 50)
 }
 
 // The rosettes won in a year by a player who offers these clippings every morning.
