@@ -1,6 +1,7 @@
 // One crab's game, as the page holds it. The page can read the world but can't write it, so every
 // move has to be one of these methods, and has to keep the claims below.
 import ./piece { Piece, PieceId }
+import ./rosettes
 import ./routine
 import ./schedule { is_on_schedule }
 import ./species { Species }
@@ -15,6 +16,9 @@ pub type Playthrough { pub readonly world: World }
   }
   claim every method {
     if (old @world).inspects_in_its_spot() { @world.inspects_in_its_spot() }
+  }
+  claim every method {
+    if (old @world).has_her_rosettes() { @world.has_her_rosettes() }
   }
   // Only her own routine moves her or the clock, or changes what she can carry.
   claim every method except [step, skip_to_molt] {
@@ -90,7 +94,15 @@ pub fn Playthrough.take_cutting(edit self, parent_id: PieceId) -> PieceId {
       and identical(@world, World { ..before, wardrobe: @world.wardrobe, diary: @world.diary })
   }
 
-  @world.take_cutting(parent_id)
+  id = @world.take_cutting(parent_id)
+  prove @world.wardrobe.pieces[..id].filter(piece => piece.is_worn()) == @world.wardrobe.worn()
+  proof rosettes.shrinking_earns_nothing(
+    @world.look(),
+    before.look(),
+    @world.wardrobe.pieces[..id],
+    before.wardrobe.pieces,
+  )
+  id
 }
 
 pub fn Playthrough.arrange(edit self, tank: Tank) { @world.tank = tank }

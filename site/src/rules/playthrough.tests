@@ -1,11 +1,13 @@
 // Whole games, in which each step's diary, album and caption are checked against what happened.
 import random { Rng }
+import ./album { Award }
 import ./clock
 import ./headline
 import ./helpers { ids }
 import ./look { Look }
 import ./news { News }
 import ./piece { Fate, Piece }
+import ./rosettes { Rosette }
 import ./tank { middle_of }
 import ./taste
 
@@ -74,7 +76,14 @@ fn check_diary(before: World, after: World) {
 }
 
 fn check_album(before: World, after: World) {
-  if after.is_molting() { expect after.album.awards == before.album.awards }
+  won = Rosette.all.filter(
+    rosette => after.activity != :picking_over
+      and rosette.is_earned_by(after.look())
+      and before.album.award_for(rosette) is none
+  )
+  expect after.album.awards
+    == before.album.awards
+      + won.map(rosette => Award { rosette, at: after.now, look: after.look() })
   if not before.wardrobe.is_soft or after.wardrobe.is_soft { return }
 
   page = after.album.molts.last() else panic("a molt has a page")

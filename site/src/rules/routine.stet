@@ -44,6 +44,17 @@ pub fn step(edit world: World) {
     else => false
   }
 
+  // Her outfit wins at once each rosette that it earns, and is in the photo. Nothing else wins one.
+  claim world.has_her_rosettes()
+  claim every i in old world.album.awards.size..world.album.awards.size {
+    award = world.album.awards[i]
+    world.activity != :picking_over
+      and award.at == world.now
+      and award.look == world.look()
+      and award.rosette.is_earned_by(award.look)
+      and every earlier in 0..i { world.album.awards[earlier].rosette != award.rosette }
+  }
+
   // Every molt gets a page in the album.
   claim if world.wardrobe.molts != old world.wardrobe.molts {
     world.album.molts.last()?.number == world.wardrobe.molts
@@ -215,6 +226,7 @@ pub fn skip_to_molt(edit world: World) {
   claim if (old world).is_consistent() { world.is_consistent() }
   claim if is_on_schedule(old world) { is_on_schedule(world) }
   claim if (old world).inspects_in_its_spot() { world.inspects_in_its_spot() }
+  claim if (old world).has_her_rosettes() { world.has_her_rosettes() }
 
   while not world.is_molting() { step(edit world) }
 }

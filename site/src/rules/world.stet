@@ -6,6 +6,7 @@ import ./hooks { Hook }
 import ./look { Look }
 import ./news { News }
 import ./piece { Growth, Piece, PieceId }
+import ./rosettes { Rosette }
 import ./season { Season }
 import ./species { Species }
 import ./tank { Position, Spot, Surroundings, Tank }
@@ -84,6 +85,15 @@ pub spec fn World.inspects_in_its_spot(self) -> Bool {
   }
 }
 
+// She has every rosette that her outfit earns, unless she's still picking it off her old shell.
+pub spec fn World.has_her_rosettes(self) -> Bool {
+  @activity == :picking_over or every rosette: Rosette {
+    if rosette.is_earned_by(@look()) {
+      any award in @album.awards { award.rosette == rosette }
+    }
+  }
+}
+
 // Gives none for text that isn't a world, or is one that no game could have come to.
 pub fn read_save(text: Str) -> World? {
   claim if result is some(world) { world.is_consistent() }
@@ -94,7 +104,7 @@ pub fn read_save(text: Str) -> World? {
 
 // She arrives with two passengers from her home reef.
 pub fn World.new(seed: u32) -> World {
-  claim result.is_consistent() and result.inspects_in_its_spot()
+  claim result.is_consistent() and result.inspects_in_its_spot() and result.has_her_rosettes()
 
   var world = World { seed }
   world.arrive_with(:lettuce, :left_shoulder, 55)
@@ -133,6 +143,8 @@ pub fn World.daylight(self) -> Surroundings { @tank.by_day(@spot(), @season()) }
 pub fn World.is_molting(self) -> Bool { @activity is :molting | :picking_over }
 
 pub fn World.look(self) -> Look {
+  claim result.pieces == @wardrobe.worn()
+
   Look { pieces: @wardrobe.worn(), scenery: @daylight().scenery, is_soft: @wardrobe.is_soft }
 }
 
