@@ -140,8 +140,8 @@ pub fn step(edit world: World) {
   // Each thing that she could be doing leaves her on schedule for its own reason.
   prove if is_on_schedule(old world) { is_on_schedule(world) } by { cases old world.activity }
 
-  // The judges wait until she has finished changing.
-  if not world.is_molting() { world.album.judge(world.look(), world.now) }
+  // The judges wait while she's picking over her old shell, since that outfit isn't finished.
+  if world.activity != :picking_over { world.album.judge(world.look(), world.now) }
 }
 
 // These two leave World's own methods alone, so that a slip in one of those is noticed.
