@@ -1,6 +1,8 @@
 // What becomes of a save that can't be read when the page opens.
+import random
 import test_tabs { BrowserTab, css, wait }
 import ./helpers { open_game }
+import ./rules/world { read_save }
 
 with test_tabs
 
@@ -49,4 +51,64 @@ test "a small one is copied, and the new tank is saved without a question" {
   for label in ["Mabel", "Take a cutting from Mabel"] { tab.click(label) }
   tab.reload()
   expect tab.texts(css(".jar-name")) == ["Mabel II"] and holds(tab, "crab.unread", text)
+}
+
+type Move = play | keep_her | start_over | reload | other_tab_saves(is_heard: Bool)
+
+const every_move: List<Move> = [
+  :play, :keep_her, :start_over, :reload, :other_tab_saves(true), :other_tab_saves(false),
+]
+
+// A run in Chromium is slow, so there's just one for each first move. Every move then follows, in a
+// drawn order.
+fn moves_from(first: Int, seed: Int) -> List<Move> {
+  var rest = copy every_move, rng = random.new(seed)
+  rng.shuffle(edit rest)
+  [every_move[first]] + rest + [:play, :start_over]
+}
+
+// Whose save the browser should have.
+type Owner = this_tab | found_on_opening | other_tab
+
+test "an unreadable save goes just when it's copied or given up, and never if it's another tab's" {
+  set_time_limit(3m)
+  (is_large, first) = (each(true, false), each(0..every_move.size))
+  filling = "x".repeat(if is_large { too_large_to_copy } else { 100 })
+  var text = copy filling, owner = Owner.found_on_opening
+  tab = open_on(text)
+  for i, move in moves_from(first, 2 * first + Int(is_large)) {
+    match move {
+      :play => tab.click("Fast")
+      :keep_her => for label in ["How it works", "Start over", "Keep her", "Close"] {
+        tab.click(label)
+      }
+      :start_over => for label in ["How it works", "Start over", "Yes, start over"] {
+        tab.click(label)
+      }
+      :reload => {
+        tab.reload()
+        if owner == :other_tab { owner = :found_on_opening }
+      }
+      :other_tab_saves(is_heard) => {
+        (text, owner) = ("{filling}{i}", :other_tab)
+        tab.store(:local, "crab", text, is_heard: is_heard)
+      }
+    }
+
+    if owner == :found_on_opening and (move == :start_over or (move == :play and not is_large)) {
+      owner = :this_tab
+      expect is_large or holds(tab, "crab.unread", text)
+    }
+
+    if owner == :this_tab {
+      expect read_save(tab.stored(:local, "crab") else "") is not none
+    } else {
+      expect holds(tab, "crab", text)
+    }
+
+    // A tab that didn't hear another's save finds it when it next tries to save.
+    if owner == :other_tab and move is :other_tab_saves(false) | :keep_her { continue }
+    expect offers_a_way_out(tab) == (owner == :found_on_opening and is_large)
+    if owner == :other_tab { expect notices(tab).contains("has stopped saving") }
+  }
 }
