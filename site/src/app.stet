@@ -19,8 +19,10 @@ claim before game.start_over() { dialog.confirm returned true }
 // A piece is released from the nursery only when the player has agreed to it.
 claim before Playthrough.release(_, _) { dialog.confirm returned true }
 
-// Only one function writes the save, so nothing gets around its care for other tabs.
-claim never uses Storage.set except [game.save]
+// Only one function writes the save, so nothing gets around its care for other tabs. A save that
+// can't be read may also be copied, or discarded when the player has agreed to it.
+claim never uses Storage.set except [game.save, game.copy_old_save, game.discard_old_save]
+claim before game.discard_old_save() { dialog.confirm returned true }
 
 view Page() {
   <div class="game dark">

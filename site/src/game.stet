@@ -21,12 +21,22 @@ pub table Speed | label: Str | factor: F64 {
 
 pub type Overlay = album | help
 
-live saved =
-  storage.slot("crab", World(0), from_text: read_save, on.outside_change: follow_other_tab())
+const save_key = "crab"
 
-// A save that can't be read when the page opens gives way to a new tank. One that turns up later is
-// another tab's, perhaps from a newer version of the page, and is left alone.
-var is_replacing_save = @saved.is_unreadable
+live saved =
+  storage.slot(save_key, World(0), from_text: read_save, on.outside_change: follow_other_tab())
+
+// A save that can't be read when the page opens gives way to a new tank, and this is its text until
+// then. One that turns up later is another tab's, perhaps from a newer version of the page, and is
+// left alone.
+var old_save: Text? = if @saved.is_unreadable { Storage.get(:local, save_key) } else { none }
+
+// If there's no room for a copy of it, it stays until the player starts over.
+var has_copy = copy_old_save()
+pub live is_old_save_in_the_way = @old_save is not none and not @has_copy
+
+// The slot says nothing when one text that it can't read takes the place of another.
+live other_tabs = storage.watch(save_key, on.outside_change: read_again())
 
 var playthrough = resume()
 pub live world = @playthrough.world
@@ -52,15 +62,29 @@ fn resume() -> Playthrough { Playthrough(@saved.found else new_world()) }
 
 // If another tab has saved since this one last heard, reading again follows that tab first.
 fn save() {
-  @saved.read_again()
-  if @is_replacing_save or not @saved.is_unreadable { @saved.set(@world) }
+  read_again()
+  if @is_old_save_in_the_way { @has_copy = copy_old_save() }
+  if not @saved.is_unreadable or (@old_save is not none and @has_copy) { @saved.set(@world) }
 }
+
+fn read_again() {
+  @saved.read_again()
+  if @old_save is some(text) and Storage.get(:local, save_key) != text { @old_save = none }
+}
+
+// The slot makes this same copy as it saves, but doesn't say whether that's why a save failed.
+fn copy_old_save() -> Bool {
+  text = @old_save else return false
+  Storage.set(:local, "{save_key}.unread", text)
+}
+
+fn discard_old_save() { _ = Storage.set(:local, save_key, none) }
 
 // A tab that's frozen, or in the back/forward cache, hears nothing of the others.
 task catch_up_on_waking {
   loop {
     await Window.wait_for(["visibilitychange"])
-    @saved.read_again()
+    read_again()
   }
 }
 
@@ -73,12 +97,14 @@ fn follow_other_tab() {
 }
 
 task report_unreadable_save {
-  restart on @saved.is_unreadable
+  restart on @saved.is_unreadable, @old_save is none
 
   if not @saved.is_unreadable {
-    @is_replacing_save = false
-  } else if @is_replacing_save {
-    show_error("Your saved tank couldn’t be read, so this is a new one.")
+    @old_save = none
+  } else if @old_save is not none {
+    if @has_copy {
+      show_error("Your saved tank couldn’t be read, so this is a new one.")
+    }
   } else {
     @speed = :paused
     show_error(
@@ -203,4 +229,7 @@ pub fn arrange(tank: Tank) {
 pub fn start_over() {
   @playthrough = Playthrough(new_world())
   set_speed(:normal)
+  if not @is_old_save_in_the_way { return }
+  discard_old_save()
+  save()
 }

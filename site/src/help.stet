@@ -1,6 +1,7 @@
 // How the game works, and the way to start it again.
 import icons { Icon }
 import widgets/dialog
+import widgets/toasts
 import ./game
 import ./overlay { Overlay }
 import ./rules/season { Season }
@@ -9,7 +10,8 @@ pub view HelpButton() {
   fn confirm_start_over() {
     is_sure = await dialog.confirm(
       "Start over with a new crab?",
-      detail: "This crab, her outfit, her nursery and her album will be gone for good.",
+      detail: "This crab, her outfit, her nursery and her album will be gone for good."
+        + if game.is_old_save_in_the_way { " So will the save that couldn’t be read." } else { "" },
       accept: "Yes, start over",
       decline: "Keep her",
       is_destructive: true,
@@ -18,6 +20,17 @@ pub view HelpButton() {
     if not is_sure { return }
     game.start_over()
     game.close_overlay()
+  }
+
+  // The notice goes as soon as the tank can be saved, and comes back if the player says no.
+  task offer_to_discard_save {
+    run while game.is_old_save_in_the_way
+
+    text = "Your saved tank couldn’t be read, so this is a new one. There’s no room to keep a copy of the old save. "
+      + "Starting over will discard it, and let the tank be saved."
+    while await toasts.show_with_button(text, "Discard it", kind: :error, duration: 0s) {
+      await confirm_start_over()
+    }
   }
 
   <button

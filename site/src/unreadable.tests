@@ -1,7 +1,7 @@
 // What becomes of a save that can't be read when the page opens.
 import random
 import test_tabs { BrowserTab, css, wait }
-import ./helpers { open_game }
+import ./helpers { open_game, saved_world }
 import ./rules/world { read_save }
 
 with test_tabs
@@ -51,6 +51,35 @@ test "a small one is copied, and the new tank is saved without a question" {
   for label in ["Mabel", "Take a cutting from Mabel"] { tab.click(label) }
   tab.reload()
   expect tab.texts(css(".jar-name")) == ["Mabel II"] and holds(tab, "crab.unread", text)
+}
+
+test "the notice's own button asks first too, and a second tab then follows the new tank" {
+  set_time_limit(2m)
+  text = "x".repeat(too_large_to_copy)
+  (tab, other) = (open_on(text), open_game())
+  tab.click("Discard it")
+  expect tab.has_text(css("dialog"), "So will the save that couldn’t be read.")
+  tab.click("Keep her")
+  expect holds(tab, "crab", text) and offers_a_way_out(tab) and offers_a_way_out(other)
+
+  for label in ["Discard it", "Yes, start over", "Mabel", "Take a cutting from Mabel"] {
+    tab.click(label)
+  }
+
+  wait(1s)
+  expect notices(tab) == "" and not offers_a_way_out(other)
+  expect other.is_visible("Paused") and other.texts(css(".jar-name")) == ["Mabel II"]
+}
+
+test "if room turns up for a copy, the tank is saved without starting over" {
+  tab = open_game()
+  tab.store(:local, "crab", "x", is_heard: false)
+  tab.set_storage_full(true)
+  tab.reload()
+  expect offers_a_way_out(tab)
+  tab.set_storage_full(false)
+  wait(3s)
+  expect holds(tab, "crab.unread", "x") and saved_world(tab).now == 9 * 60 and notices(tab) == ""
 }
 
 type Move = play | keep_her | start_over | reload | other_tab_saves(is_heard: Bool)
