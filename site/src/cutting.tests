@@ -34,7 +34,8 @@ test "the keyboard takes a cutting from a story, and it shows everywhere, even a
   tab.press_in("Take a cutting from Mabel", "enter")
   expect tab.texts(css(".cuttings")) == ["In the nursery: Mabel II"]
   expect tab.is_focused("Take a cutting from Mabel")
-  expect tab.texts(css(".story strong")) == ["Mabel the sea lettuce, 1.2 g, on her left shoulder"]
+  expect tab.texts(css(".story strong"))
+    == ["Mabel the sea lettuce, size 40, 1.2 g, on her left shoulder"]
   expect_refusal(tab, "Mabel", "Mabel is too small, at size 40. A cutting needs size 45 or more.")
 
   for _ in 0..2 {
@@ -52,13 +53,26 @@ test "the keyboard takes a cutting from a story, and it shows everywhere, even a
   }
 }
 
+test "a worn piece's story and its page in the album give its size, before and after a cutting" {
+  tab = open_game()
+  for label in ["Pause", "Mabel"] { tab.click(label) }
+  for size in [55, 40] {
+    if size == 40 { tab.click("Take a cutting from Mabel") }
+    expect tab.has_text(css(".story"), "Mabel the sea lettuce, size {size},")
+    open_page_of(tab, "Mabel")
+    expect tab.has_text(css(".history"), "It’s on her left shoulder, at size {size}.")
+    tab.click("Close")
+  }
+}
+
 test "at night, a cutting is taken from a page in the album, and joins the tree at once" {
   tab = open_saved(rules.with_old_favorite())
   open_page_of(tab, "Mabel II")
   story = tab.texts(css(".history"))
   tab.press_in("Take a cutting from Mabel II", "enter")
   expect tab.texts(css(".cuttings")) == ["In the nursery: Mabel IV"]
-  expect tab.texts(css(".history")) == story and tab.is_focused("Take a cutting from Mabel II")
+  expect tab.texts(css(".history")) == story.map(text => text.replace("size 100", "size 85"))
+    and tab.is_focused("Take a cutting from Mabel II")
   expect tab.texts(css(".member .name")) == ["Mabel", "Mabel II", "Mabel IV", "Mabel III"]
   expect tab.texts(css(".member:has(.ribbon) .name")) == ["Mabel II", "Mabel IV"]
 

@@ -127,7 +127,9 @@ view Rankings(edit chosen_id: PieceId?) {
 view Story(piece: Piece) {
   <div class="story">
     <RibbonMark id={piece.id}/>
-    <strong>"{piece.title()}, {grams_text(piece.weight())}, {biography.whereabouts(piece)}"</strong>
+    <strong>
+      "{piece.title()}, size {piece.size}, {grams_text(piece.weight())}, {biography.whereabouts(piece)}"
+    </strong>
     <p>
       {biography.history(piece, game.world.wardrobe.pieces, game.world.now)}
       if piece.hook() is some(hook) {

@@ -85,7 +85,7 @@ test "a name opens that piece's story and picks it out in the photo, until it's 
   tab.click("Pause")
   tab.click("Otis")
   expect tab.texts(css(".story strong, .story p")) == [
-    "Otis the fire sponge, 3.6 g, on her right brow",
+    "Otis the fire sponge, size 45, 3.6 g, on her right brow",
     "Otis came as a clipping under an hour ago. By day it gets 65 light and 26 current here. It would like less light and more current. It’s fading whatever it gets, since red is out of season in spring.",
   ]
 

@@ -83,7 +83,7 @@ test "the family tree follows a clipping's descendants, even once the clipping h
   expect tab.texts(css("[aria-level='3'] .name")) == ["Otis IV"]
   tab.click(css(".member .name", text: "Otis IV"))
   expect tab.texts(css(".profile :is(.history, h4, .summary)")) == [
-    "Otis IV budded from Otis II 5 hours ago. It’s on her left shoulder.",
+    "Otis IV budded from Otis II 5 hours ago. It’s on her left shoulder, at size 15.",
     "The house of Otis, founded on day 1",
     "3 descendants, in a family of 3 generations. Still in the tank: 3 of 4.",
   ]

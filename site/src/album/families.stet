@@ -67,7 +67,8 @@ view Profile(piece: Piece) {
     <h3>"{piece.title()} " <RibbonMark id={piece.id}/></h3>
     <p class="history">
       {biography.history(piece, @pieces, game.world.now)}
-      " {if piece.is_alive() { "It’s" } else { "Its fate:" }} {biography.whereabouts(piece)}."
+      " {if piece.is_alive() { "It’s" } else { "Its fate:" }} {biography.whereabouts(piece)}"
+      if piece.is_worn() { ", at size {piece.size}." } else { "." }
     </p>
     if piece.is_alive() {
       <div class="row"><RibbonButton piece={piece}/><CuttingButton piece={piece}/></div>
