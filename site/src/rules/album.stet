@@ -59,9 +59,38 @@ pub fn Album.award_for(self, rosette: Rosette) -> Award? {
   @awards.first_where(award => award.rosette == rosette)
 }
 
+pub spec fn Album.has_won(self, rosette: Rosette) -> Bool {
+  any award in @awards { award.rosette == rosette }
+}
+
+// Nothing has changed but for new awards, each of which this look has just earned for the first
+// time.
+pub spec fn Album.has_judged(self, look: Look, now: Minute, earlier: Album) -> Bool {
+  @molts == earlier.molts
+    and @awards.size >= earlier.awards.size
+    and @awards[..earlier.awards.size] == earlier.awards
+    and every i in earlier.awards.size..@awards.size {
+      award = @awards[i]
+      award.at == now
+        and award.look == look
+        and award.rosette.is_earned_by(look)
+        and every before in 0..i { @awards[before].rosette != award.rosette }
+    }
+}
+
 // Each rosette goes to the first look that earns it.
 pub fn Album.judge(edit self, look: Look, now: Minute) {
-  for rosette in Rosette.all {
+  claim @has_judged(look, now, old self)
+  claim every rosette: Rosette {
+    if rosette.is_earned_by(look) { @has_won(rosette) }
+  }
+
+  for at, rosette in Rosette.all {
+    invariant @has_judged(look, now, old self)
+    invariant every judged in Rosette.all[..at] {
+      if judged.is_earned_by(look) { @has_won(judged) }
+    }
+
     if rosette.is_earned_by(look) and @award_for(rosette) is none {
       @awards.push(Award { rosette, at: now, look })
     }

@@ -88,9 +88,7 @@ pub spec fn World.inspects_in_its_spot(self) -> Bool {
 // She has every rosette that her outfit earns, unless she's still picking it off her old shell.
 pub spec fn World.has_her_rosettes(self) -> Bool {
   @activity == :picking_over or every rosette: Rosette {
-    if rosette.is_earned_by(@look()) {
-      any award in @album.awards { award.rosette == rosette }
-    }
+    if rosette.is_earned_by(@look()) { @album.has_won(rosette) }
   }
 }
 
