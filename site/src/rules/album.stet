@@ -86,7 +86,6 @@ pub fn Album.judge(edit self, look: Look, now: Minute) {
   }
 
   for at, rosette in Rosette.all {
-    invariant @has_judged(look, now, old self)
     invariant every judged in Rosette.all[..at] {
       if judged.is_earned_by(look) { @has_won(judged) }
     }

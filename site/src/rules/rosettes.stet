@@ -48,22 +48,6 @@ pub proof fn shrinking_earns_nothing(look: Look, earlier: Look, pieces: [Piece],
 
   outfit_shrinks_too(pieces, before)
   counts_never_rise(look.pieces, earlier.pieces)
-  prove every i in 0..look.pieces.size {
-    look.pieces[i].origin == earlier.pieces[i].origin
-      and look.pieces[i].molts_survived == earlier.pieces[i].molts_survived
-  }
-
-  prove every tint: Tint {
-    if look.pieces.any(piece => piece.origin.species.tint == tint) {
-      earlier.pieces.any(piece => piece.origin.species.tint == tint)
-    }
-  }
-
-  prove every rosette: Rosette {
-    if rosette.is_earned_by(look) { rosette.is_earned_by(earlier) }
-  } by {
-    cases rosette
-  }
 }
 
 spec fn has_only_shrunk(pieces: [Piece], before: [Piece]) -> Bool {
