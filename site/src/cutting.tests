@@ -2,7 +2,7 @@ import json
 import test_tabs { BrowserTab, becomes_true, css, open_blank_tab, wait }
 import ./helpers { caption, open_game, open_page_of, open_saved, saved_world, with_two_jars }
 import ./rules/helpers as rules
-import ./rules/world { World }
+import ./rules/world { Activity, World }
 
 with test_tabs
 
@@ -90,6 +90,20 @@ test "the player is told when no jar is empty" {
   tab.click("Otis")
   expect not tab.has_text(css(".story"), "In the nursery")
   expect_refusal(tab, "Otis", "No jar is empty")
+}
+
+test "with the jars full, the player is told first of a molt, and then of a piece that's too small" {
+  (activity, reason) = each(
+    (Activity.resting, "Otis is too small, at size 44. A cutting needs size 45 or more."),
+    (Activity.molting, "She’s molting. Wait until her new shell has set to take a cutting."),
+  )
+
+  wardrobe = rules.wearing([(:lettuce, :crown, 100), (:lettuce, :left_hip, 44)])
+  var world = World { seed: 1, wardrobe, busy_until: 1000 }
+  for _ in 0..4 { _ = world.take_cutting(0) }
+  tab = open_saved(World { ..world, activity })
+  for label in ["Pause", "Otis"] { tab.click(label) }
+  expect_refusal(tab, "Otis", reason)
 }
 
 test "the player is told when a jar is empty but no ribbon is free" {

@@ -81,6 +81,17 @@ test "of two tabs, the one that isn't being played pauses and follows the other"
 // What another tab has saved, after playing until the seventh morning.
 fn later_save() -> Text { json.encode(World { ..World(4), now: 6 * 1440 + 6 * 60 }) }
 
+test "a tab that hears two saves shows the second, and says just once that it has paused" {
+  tab = open_game()
+  wait(3s)
+  tab.store(:local, "crab", json.encode(World { ..World(4), now: 1440 }))
+  tab.store(:local, "crab", later_save())
+  wait(1s)
+  expect tab.texts(css(".date")) == ["Day 7, 06:00"] and tab.is_visible("Paused")
+  expect tab.count(css(".toast")) == 1
+  expect tab.has_text(css(".toast"), "The tank is open in another tab, so it’s paused here.")
+}
+
 test "a tab that slept through another's saves wakes to the newest one" {
   tab = open_game()
   wait(3s)
@@ -176,6 +187,18 @@ test "the game goes on when the browser has no room to save" {
   tab.set_storage_full(true)
   tab.click("Offer Red dulse")
   expect becomes_true(5s, () => caption(tab).starts_with("She fastened Pearl"))
+}
+
+test "the player is told when there's no room to save, until a save succeeds" {
+  tab = open_game()
+  tab.set_storage_full(true)
+  wait(3s)
+  expect tab.has_text(css("body"), "couldn't be saved") and not tab.is_visible("Paused")
+  tab.set_storage_full(false)
+  wait(3s)
+  expect not tab.has_text(css("body"), "couldn't be saved")
+  tab.reload()
+  expect tab.texts(css(".date")) == ["Day 1, 10:00"]
 }
 
 test "waking doesn't take the game back to the last save that there was room for" {

@@ -30,6 +30,13 @@ test "skipping starts a molt even from a pause, and can't be done twice at once"
   expect tab.is_enabled("Skip to molt")
 }
 
+test "once a molt is due she's about to molt, and it can still be skipped to" {
+  tab = open_saved(World { seed: 1, now: rules.time(4, 9, 0), position: 160 })
+  tab.click("Pause")
+  expect clock_shows(tab) == ["Day 4, 09:00", "About to molt"] and tab.is_enabled("Skip to molt")
+  expect caption(tab) == "She’s heading for the violet grotto."
+}
+
 test "a molt plays at normal speed, even when the clock is fast" {
   tab = open_game()
   tab.click("Fast")

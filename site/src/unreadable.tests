@@ -82,6 +82,27 @@ test "if room turns up for a copy, the tank is saved without starting over" {
   expect holds(tab, "crab.unread", "x") and saved_world(tab).now == 9 * 60 and notices(tab) == ""
 }
 
+test "only the latest copy is kept" {
+  for text in ["x", "y"] {
+    tab = open_on(text)
+    wait(3s)
+    expect holds(tab, "crab.unread", text) and saved_world(tab).now == 9 * 60
+    tab.close()
+  }
+}
+
+test "if another tab removes a save that's in the way, the tank is saved without starting over" {
+  set_time_limit(2m)
+  tab = open_on("x".repeat(too_large_to_copy))
+  for label in ["Mabel", "Take a cutting from Mabel"] { tab.click(label) }
+  expect offers_a_way_out(tab)
+  tab.store(:local, "crab", none)
+  wait(3s)
+  expect notices(tab) == ""
+  tab.reload()
+  expect tab.texts(css(".jar-name")) == ["Mabel II"] and tab.texts(css(".date")) == ["Day 1, 09:00"]
+}
+
 type Move = play | keep_her | start_over | reload | other_tab_saves(is_heard: Bool)
 
 const every_move: List<Move> = [

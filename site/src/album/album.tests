@@ -38,6 +38,19 @@ test "a molt's page lists what she carried over and what she left" {
     == "The crab in the red reef, wearing Mabel the fire sponge, Otis the red dulse"
 }
 
+test "a bare crab is said to be bare, and her molt has nothing to carry over or leave" {
+  tab = open_saved(World { seed: 1 })
+  expect tab.is_visible("She’s bare. Offer her a clipping!")
+  tab.click("Skip to molt")
+  expect becomes_true(8s, () => not tab.is_visible("Molting now"))
+  tab.click("Album")
+  expect tab.texts(css(".notes :is(h4, li, p)"))
+    == ["Carried over", "Nothing.", "Left behind", "Nothing."]
+  tab.click("Diary")
+  expect tab.texts(css(".diary li > div"))[0]
+    == "Her new shell has set. There was nothing to carry over."
+}
+
 test "a rosette is announced once, and its look goes in the album" {
   tab = open_game()
   tab.click("Offer Sugar kelp")

@@ -1,12 +1,13 @@
 // Where she stands to judge a piece that has been dropped into the tank.
-import ./helpers { run_until, time, wearing }
+import json
+import ./helpers { latest_news, run_until, time, wearing }
 import ./hooks { Hook }
 import ./piece { Piece, Place }
 import ./routine
 import ./species { Species }
-import ./tank { Position, Scenery, spot_at }
+import ./tank { Position, Scenery, Tank, spot_at }
 import ./taste
-import ./world { World }
+import ./world { World, read_save }
 
 // Drops a clipping, and runs until the step in which she decides on it.
 fn judge(edit world: World, species: Species, position: Position) -> Piece {
@@ -42,6 +43,30 @@ test "from the reef, she trades Hugo VIII for a fire sponge that's on the sand" 
   expect world.around().scenery == :sand
   expect world.diary.last()?.news.sentence(world.wardrobe.pieces)
     == "She took off Hugo VIII to make room for {sponge.title()}."
+}
+
+test "the diary says why she let a clipping go" {
+  var full = World { seed: 1, wardrobe: wearing(Hook.all.map(hook => (Species.kelp, hook, 40))) }
+  _ = judge(edit full, :kelp, 600)
+  expect latest_news(full, 1)
+    == ["She let Felix the sugar kelp go: there’s no room, and nothing she’d trade."]
+
+  tank = Tank { scenery: [:sand, :meadow, :kelp, :reef, :grotto], pump_power: 100, brightness: 0 }
+  var dark = World { ..World(1), tank }
+  _ = judge(edit dark, :kelp, 160)
+  expect latest_news(dark, 1)
+    == ["She let Pearl the sugar kelp go: it’s more burden than help here."]
+}
+
+test "a saved crab who's inspecting a piece from next door finishes there, and walks on for the next" {
+  var saved = World { ..World(1), position: 690, busy_until: time(1, 8, 20) }
+  saved.activity = :inspecting(saved.wardrobe.add_clipping(:dulse, 770, saved.now))
+  var world = read_save(json.encode(saved)) else panic("it's a good save")
+  expect world.offer(:dulse, 770) == 3
+  for (id, position, hook) in [(2, 690, Hook.left_hip), (3, 714, Hook.crown)] {
+    while world.wardrobe.pieces[id].is_loose() { routine.step(edit world) }
+    expect world.position == position and world.wardrobe.pieces[id].place == :hook(hook)
+  }
 }
 
 type Gift = clipping | from_jar | wild
