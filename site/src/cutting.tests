@@ -1,6 +1,7 @@
-import json
-import test_tabs { BrowserTab, becomes_true, css, open_blank_tab, wait }
-import ./helpers { caption, open_game, open_page_of, open_saved, saved_world, with_two_jars }
+import test_tabs { BrowserTab, becomes_true, css, wait }
+import ./helpers {
+  caption, open_game, open_on_phone, open_page_of, open_saved, saved_world, with_two_jars,
+}
 import ./rules/helpers as rules
 import ./rules/world { Activity, World }
 
@@ -158,13 +159,7 @@ test "in the album, only a piece that she wears has the button" {
 test "on a phone, a finger takes cuttings from a button that stays put, and from the album" {
   set_time_limit(2m)
   (width, height) = each((320, 568), (390, 844))
-  tab = open_blank_tab()
-  tab.add_touch_screen()
-  tab.visit("/")
-  tab.set_frame_rate(5)
-  tab.store(:local, "crab", json.encode(with_two_lettuces()), is_heard: false)
-  tab.reload()
-  tab.resize(width, height)
+  tab = open_on_phone(with_two_lettuces(), width, height)
   for label in ["Pause", "Mabel"] { tab.tap(label) }
   tab.scroll_by(css("html"), 0.0, 2000.0)
   wait(400ms)

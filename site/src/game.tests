@@ -1,6 +1,6 @@
 import json
 import test_tabs { BrowserTab, becomes_true, css, wait }
-import ./helpers { caption, open_game, open_saved }
+import ./helpers { agree_to_start_over, caption, open_game, open_on, open_saved, reload_on }
 
 with test_tabs
 
@@ -17,9 +17,7 @@ test "a reload keeps the tank, the time, and a clipping that she hasn't reached 
 const older_save: Str = embed "rules/samples/day_15.json"
 
 test "an older save opens in its season, with its outfit and album, and four empty jars" {
-  tab = open_game()
-  tab.store(:local, "crab", older_save, is_heard: false)
-  tab.reload()
+  tab = open_on(older_save)
   expect tab.texts(css(".season, .date")) == ["Autumn", "Day 15, 12:00"]
   expect tab.count(css(".piece")) == 9 and tab.count(css(".toast, .ribbon")) == 0
   expect tab.count(css(".jar.vacant")) == 4
@@ -127,9 +125,7 @@ fn make(move: Move, tab: BrowserTab) {
     :pause => tab.click("Pause")
     :hurry => tab.click("Fast")
     :skip => tab.click("Skip to molt")
-    :start_over => for label in ["How it works", "Start over", "Yes, start over"] {
-      tab.click(label)
-    }
+    :start_over => agree_to_start_over(tab)
   }
 }
 
@@ -138,8 +134,7 @@ test "no move replaces a save that this tab hasn't shown" {
   tab = open_game()
   for text in [later_save(), "something that a newer version wrote"] {
     for move in Move.all {
-      tab.store(:local, "crab", json.encode(World(1)), is_heard: false)
-      tab.reload()
+      reload_on(tab, json.encode(World(1)))
       tab.store(:local, "crab", text, is_heard: false)
       make(move, tab)
       expect (move, tab.stored(:local, "crab")) == (move, some(text))
@@ -160,8 +155,7 @@ test "a save that puts two pieces on one hook is refused, and the player is told
   tab = open_game()
   tab.click("Pause")
   text = tab.stored(:local, "crab") else panic("pausing saves")
-  tab.store(:local, "crab", text.replace("right_brow", "left_shoulder"), is_heard: false)
-  tab.reload()
+  reload_on(tab, text.replace("right_brow", "left_shoulder"))
   expect tab.has_text(css(".toast"), "Your saved tank couldn’t be read")
   expect tab.texts(css(".piece .name")) == ["Mabel", "Otis"]
 

@@ -1,6 +1,6 @@
 import json
 import test_tabs { BrowserTab, css, wait }
-import ./helpers { open_game, open_saved }
+import ./helpers { agree_to_start_over, open_game, open_saved }
 import ./rules/world { World }
 
 with test_tabs
@@ -47,7 +47,7 @@ test "a new crab doesn't inherit the piece that was picked out on the last one" 
   tab = open_game()
   tab.click("Mabel")
   expect tab.count(css(".story")) == 1
-  for label in ["How it works", "Start over", "Yes, start over"] { tab.click(label) }
+  agree_to_start_over(tab)
   expect tab.count(css(".story")) == 0
 }
 

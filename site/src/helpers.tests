@@ -1,13 +1,45 @@
 import json
-import test_tabs { BrowserTab, TestColor, css, open_tab }
+import test_tabs { BrowserTab, TestColor, css, open_blank_tab, open_tab }
 import ./rules/helpers as rules
 import ./rules/world { World, read_save }
 
-// Opens the page with few frames a second, so that long waits are quick.
+// There are few frames a second, so that long waits are quick.
+const frame_rate = 5
+
 pub fn open_game() -> BrowserTab {
   tab = open_tab("/")
-  tab.set_frame_rate(5)
+  tab.set_frame_rate(frame_rate)
   tab
+}
+
+// Opens the page on a world that was saved earlier.
+pub fn open_saved(world: World) -> BrowserTab { open_on(json.encode(world)) }
+
+// Opens the page on the text of a save, which needn't be one that it can read.
+pub fn open_on(text: Str) -> BrowserTab {
+  tab = open_game()
+  reload_on(tab, text)
+  tab
+}
+
+// Opens the page on a saved world, on a touch screen of this size.
+pub fn open_on_phone(world: World, width: Int, height: Int) -> BrowserTab {
+  tab = open_blank_tab()
+  tab.add_touch_screen()
+  tab.visit("/")
+  tab.set_frame_rate(frame_rate)
+  reload_on(tab, json.encode(world))
+  tab.resize(width, height)
+  tab
+}
+
+pub fn reload_on(tab: BrowserTab, text: Str) {
+  tab.store(:local, "crab", text, is_heard: false)
+  tab.reload()
+}
+
+pub fn agree_to_start_over(tab: BrowserTab) {
+  for label in ["How it works", "Start over", "Yes, start over"] { tab.click(label) }
 }
 
 pub fn caption(tab: BrowserTab) -> Text { tab.texts(css("figcaption")).join("") }
@@ -25,14 +57,6 @@ pub fn tank_color(tab: BrowserTab, x: F64, y: F64) -> TestColor {
 
 pub fn is_shell(color: TestColor) -> Bool {
   color.r > 170 and color.r > color.g + 40 and color.g > color.b
-}
-
-// Opens the page on a world that was saved earlier.
-pub fn open_saved(world: World) -> BrowserTab {
-  tab = open_game()
-  tab.store(:local, "crab", json.encode(world), is_heard: false)
-  tab.reload()
-  tab
 }
 
 pub fn open_page_of(tab: BrowserTab, name: Str) {

@@ -1,6 +1,7 @@
-import json
-import test_tabs { BrowserTab, becomes_true, css, open_blank_tab, wait }
-import ./helpers { caption, open_game, open_saved, point_in_tank, saved_world, with_two_jars }
+import test_tabs { BrowserTab, becomes_true, css, wait }
+import ./helpers {
+  caption, open_game, open_on_phone, open_saved, point_in_tank, saved_world, with_two_jars,
+}
 import ./rules/piece { Place }
 import ./rules/world { World }
 
@@ -69,12 +70,8 @@ test "a jar's piece can be dragged into the tank, and Escape leaves it in its ja
 
 test "on a phone, a finger drags a jar's piece up the page and into the tank" {
   set_time_limit(2m)
-  tab = open_blank_tab()
-  tab.add_touch_screen()
-  tab.visit("/")
+  tab = open_on_phone(with_two_jars(), 320, 568)
   tab.set_frame_rate(20)
-  tab.store(:local, "crab", json.encode(with_two_jars()))
-  tab.resize(320, 568)
   score = tab.bounding_box(css(".rankings th:last-child"))
   expect not tab.overflows_horizontally(css("html")) and score.x + score.width < 300.0
   tab.finger_down("Offer Otis again", 70.0, 50.0)

@@ -1,5 +1,6 @@
 import test_tabs { BrowserTab, becomes_true, css, wait }
 import ./helpers { caption, open_game, open_saved }
+import ./rules/helpers as rules
 import ./rules/tank { middle_of }
 import ./rules/world { World }
 
@@ -48,7 +49,7 @@ test "at every step of a molt in any spot, her card alone is marked, even as the
   spot = each(0..5)
 
   // She's late, so she begins at the next step.
-  tab = open_saved(World { ..World(1), now: (3 * 24 + 11) * 60, position: middle_of(spot) })
+  tab = open_saved(World { ..World(1), now: rules.time(4, 11, 0), position: middle_of(spot) })
   tab.resize(360, 740)
   expect becomes_true(1s, () => tab.is_visible("Molting now"))
   while tab.is_visible("Molting now") {

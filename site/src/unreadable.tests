@@ -1,20 +1,13 @@
 // What becomes of a save that can't be read when the page opens.
 import random
 import test_tabs { BrowserTab, css, wait }
-import ./helpers { open_game, saved_world }
+import ./helpers { agree_to_start_over, open_game, open_on, saved_world }
 import ./rules/world { read_save }
 
 with test_tabs
 
 // The browser has room for one of these, but not for two.
 const too_large_to_copy = 3_000_000
-
-fn open_on(text: Str) -> BrowserTab {
-  tab = open_game()
-  tab.store(:local, "crab", text, is_heard: false)
-  tab.reload()
-  tab
-}
 
 fn notices(tab: BrowserTab) -> Text { tab.texts(css(".toast, [role=alert]")).join(" ") }
 
@@ -132,9 +125,7 @@ test "an unreadable save goes just when it's copied or given up, and never if it
       :keep_her => for label in ["How it works", "Start over", "Keep her", "Close"] {
         tab.click(label)
       }
-      :start_over => for label in ["How it works", "Start over", "Yes, start over"] {
-        tab.click(label)
-      }
+      :start_over => agree_to_start_over(tab)
       :reload => {
         tab.reload()
         if owner == :other_tab { owner = :found_on_opening }

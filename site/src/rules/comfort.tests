@@ -1,12 +1,4 @@
-import ./helpers { wearing }
-
-const meadow = Surroundings {
-  scenery: :meadow,
-  light: 80,
-  current: 50,
-  danger: 20,
-  season: :spring,
-}
+import ./helpers { meadow, wearing }
 
 test "each hook gets its own share of light and current" {
   expect exposure(:crown, 30, [], meadow) == Exposure { light: 90, current: 55 }

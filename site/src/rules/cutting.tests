@@ -2,7 +2,9 @@
 import json
 import ./biography
 import ./family
-import ./helpers { finish_molt, ids, latest_news, run_until, time, wearing, with_old_favorite }
+import ./helpers {
+  finish_molt, ids, latest_news, run_until, run_until_judged, time, wearing, with_old_favorite,
+}
 import ./hooks { Hook }
 import ./piece { Origin, Piece, PieceId }
 import ./routine
@@ -67,7 +69,7 @@ test "a cutting that's offered at once is fastened to her crown, and is still a 
   var world = World(1)
   id = world.take_cutting(0)
   expect world.offer_again(id, world.within_reach())
-  while world.wardrobe.pieces[id].is_loose() { routine.step(edit world) }
+  run_until_judged(edit world, id)
   expect world.wardrobe.pieces[id].place == :hook(:crown)
   expect story(world, id).starts_with("Mabel II was cut from Mabel")
 }

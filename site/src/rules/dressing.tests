@@ -1,13 +1,5 @@
-import ./helpers { ids, wearing }
+import ./helpers { ids, meadow, wearing }
 import ./species { Species }
-
-const meadow = Surroundings {
-  scenery: :meadow,
-  light: 80,
-  current: 50,
-  danger: 20,
-  season: :spring,
-}
 
 fn offer(edit wardrobe: Wardrobe, species: Species, around: Surroundings) -> Verdict {
   try_on(edit wardrobe, wardrobe.add_clipping(species, 600, 0), around, around)

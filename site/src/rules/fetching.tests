@@ -1,18 +1,18 @@
 // Where she stands to judge a piece that has been dropped into the tank.
 import json
-import ./helpers { latest_news, run_until, time, wearing }
+import ./helpers { dark_rapids, latest_news, run_until, run_until_judged, time, wearing }
 import ./hooks { Hook }
 import ./piece { Piece, Place }
 import ./routine
 import ./species { Species }
-import ./tank { Position, Scenery, Tank, spot_at }
+import ./tank { Position, Scenery, spot_at }
 import ./taste
 import ./world { World, read_save }
 
 // Drops a clipping, and runs until the step in which she decides on it.
 fn judge(edit world: World, species: Species, position: Position) -> Piece {
   id = world.offer(species, position) else panic("there's room")
-  while world.wardrobe.pieces[id].is_loose() { routine.step(edit world) }
+  run_until_judged(edit world, id)
   world.wardrobe.pieces[id]
 }
 
@@ -51,8 +51,7 @@ test "the diary says why she let a clipping go" {
   expect latest_news(full, 1)
     == ["She let Felix the sugar kelp go: there’s no room, and nothing she’d trade."]
 
-  tank = Tank { scenery: [:sand, :meadow, :kelp, :reef, :grotto], pump_power: 100, brightness: 0 }
-  var dark = World { ..World(1), tank }
+  var dark = World { ..World(1), tank: dark_rapids }
   _ = judge(edit dark, :kelp, 160)
   expect latest_news(dark, 1)
     == ["She let Pearl the sugar kelp go: it’s more burden than help here."]
@@ -64,7 +63,7 @@ test "a saved crab who's inspecting a piece from next door finishes there, and w
   var world = read_save(json.encode(saved)) else panic("it's a good save")
   expect world.offer(:dulse, 770) == 3
   for (id, position, hook) in [(2, 690, Hook.left_hip), (3, 714, Hook.crown)] {
-    while world.wardrobe.pieces[id].is_loose() { routine.step(edit world) }
+    run_until_judged(edit world, id)
     expect world.position == position and world.wardrobe.pieces[id].place == :hook(hook)
   }
 }
@@ -102,7 +101,7 @@ test "she stops at the first stride that has a piece within 90 and in her spot, 
 
   routine.step(edit world)
   id = world.next_to_fetch()?.id else panic("it's on the sand")
-  while world.wardrobe.pieces[id].is_loose() { routine.step(edit world) }
+  run_until_judged(edit world, id)
   expect world.position == stop
 }
 

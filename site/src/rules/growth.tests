@@ -1,13 +1,5 @@
 import random
-import ./helpers { random_outfit, random_surroundings, wearing }
-
-const meadow = Surroundings {
-  scenery: :meadow,
-  light: 80,
-  current: 50,
-  danger: 20,
-  season: :spring,
-}
+import ./helpers { meadow, random_outfit, random_surroundings, wearing }
 
 fn sizes(wardrobe: Wardrobe) -> List<Int> { wardrobe.worn().map(piece => Int(piece.size)) }
 

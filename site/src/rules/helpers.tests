@@ -1,12 +1,28 @@
 import random { Rng }
 import ./hooks { Hook }
-import ./piece { Growth, Piece }
+import ./piece { Growth, Piece, PieceId }
 import ./routine
 import ./season { Season }
 import ./species { Species }
-import ./tank { Scenery, Surroundings }
+import ./tank { Scenery, Surroundings, Tank, middle_of }
 import ./wardrobe { Wardrobe }
 import ./world { World }
+
+pub const meadow = Surroundings {
+  scenery: :meadow,
+  light: 80,
+  current: 50,
+  danger: 20,
+  season: :spring,
+}
+
+// The open sand is beside the pump, which is at full power, and the lamp is turned down. So a
+// sugar kelp is more burden than help there.
+pub const dark_rapids = Tank {
+  scenery: [:sand, :meadow, :kelp, :reef, :grotto],
+  pump_power: 100,
+  brightness: 0,
+}
 
 // A wardrobe in which she wears these pieces, whose ids are their positions in the list.
 pub fn wearing(outfit: [(Species, Hook, Growth)]) -> Wardrobe {
@@ -29,20 +45,23 @@ pub fn new_in_summer() -> World {
   World { ..World(1), now: time(7, 8, 0), next_molt: time(10, 9, 0) }
 }
 
-pub fn run_hours(edit world: World, hours: Int) {
-  for _ in 0..hours * 12 { routine.step(edit world) }
-}
-
 pub fn run_until(edit world: World, now: Int) {
   while world.now < now { routine.step(edit world) }
 }
 
-pub fn latest_news(world: World, count: Int) -> List<Text> {
-  world.diary[world.diary.size - count..].map(entry => entry.news.sentence(world.wardrobe.pieces))
+pub fn run_hours(edit world: World, hours: Int) { run_until(edit world, world.now + hours * 60) }
+
+// Runs until she has put on a piece from the sand, or let it go.
+pub fn run_until_judged(edit world: World, id: PieceId) {
+  while world.wardrobe.pieces[id].is_loose() { routine.step(edit world) }
 }
 
 pub fn finish_molt(edit world: World) {
   while world.is_molting() { routine.step(edit world) }
+}
+
+pub fn latest_news(world: World, count: Int) -> List<Text> {
+  world.diary[world.diary.size - count..].map(entry => entry.news.sentence(world.wardrobe.pieces))
 }
 
 // An outfit of a few families, which is often near her limit.
@@ -88,4 +107,12 @@ pub fn with_old_favorite() -> World {
   _ = wardrobe.resize(1, 100)
   _ = wardrobe.tie_ribbon(1)
   World { seed: 1, now: time(8, 2, 0), next_molt: time(10, 9, 0), wardrobe }
+}
+
+// It's noon on that day, and she's bare in the green meadow. Mabel II is in a jar, at size 60.
+pub fn with_old_favorite_in_jar() -> World {
+  var world = World { ..with_old_favorite(), now: time(8, 12, 0), position: middle_of(1) }
+  _ = world.wardrobe.resize(1, 60)
+  world.wardrobe.retire(1, :withered)
+  world
 }

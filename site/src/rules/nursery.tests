@@ -1,7 +1,9 @@
 // Ribbons and jars, from the piece's side.
 import json
 import random
-import ./helpers { finish_molt, ids, latest_news, run_until, time, wearing }
+import ./helpers {
+  dark_rapids, finish_molt, ids, latest_news, run_until, time, wearing, with_old_favorite_in_jar,
+}
 import ./hooks { Hook }
 import ./piece { Piece, Place }
 import ./routine
@@ -175,29 +177,6 @@ test "a save is refused if it has a fifth ribbon, a lost one, or a jar without o
   }
 }
 
-// It's noon on day 8, and she's bare in the green meadow. A jar holds piece 1, a lettuce bud of
-// size 60 that has come through two molts.
-fn with_bud_in_jar() -> World {
-  var wardrobe = wearing([(:lettuce, :crown, 80)])
-  _ = wardrobe.bud(0, :left_brow, 600)
-  _ = wardrobe.resize(1, 60)
-  for _ in 0..2 {
-    wardrobe.molt()
-    _ = wardrobe.fasten(1, :crown)
-    wardrobe.harden()
-  }
-
-  _ = wardrobe.tie_ribbon(1)
-  wardrobe.retire(1, :withered)
-  World {
-    seed: 1,
-    now: time(8, 12, 0),
-    next_molt: time(10, 9, 0),
-    position: middle_of(1),
-    wardrobe,
-  }
-}
-
 // Runs until the sand is clear, and gives the pieces that she looked at, in order.
 fn fetch_all(edit world: World) -> List<Int> {
   var seen = List<Int>()
@@ -210,18 +189,18 @@ fn fetch_all(edit world: World) -> List<Int> {
 }
 
 test "a piece that's offered again waits its turn, and is the same piece once she has it on" {
-  var world = with_bud_in_jar()
+  var world = with_old_favorite_in_jar()
   before = copy world.wardrobe.pieces[1]
   expect (before.origin.parent, Int(before.size), before.molts_survived) == (some(0), 60, 2)
-  expect world.offer(:kelp, world.within_reach()) == 2
+  expect world.offer(:kelp, world.within_reach()) == 3
     and world.offer_again(1, world.within_reach())
-  expect fetch_all(edit world) == [2, 1]
+  expect fetch_all(edit world) == [3, 1]
   piece = world.wardrobe.pieces[1]
   expect piece.is_worn() and piece == Piece { ..before, place: piece.place }
 }
 
 test "a piece that's offered again goes back to a jar if she has nine that score higher" {
-  var world = with_bud_in_jar()
+  var world = with_old_favorite_in_jar()
   before = copy world.wardrobe.pieces[1]
   world.tank.has_pufferfish = true
   for hook in Hook.all {
@@ -234,7 +213,7 @@ test "a piece that's offered again goes back to a jar if she has nine that score
 }
 
 test "a piece stays in its jar if the sand is full, and only one in a jar can be offered again" {
-  var world = with_bud_in_jar()
+  var world = with_old_favorite_in_jar()
   expect not world.offer_again(0, 600) and not world.offer_again(99, 600)
   for _ in 0..6 { _ = world.offer(:kelp, 600) }
   before = copy world
@@ -242,8 +221,8 @@ test "a piece stays in its jar if the sand is full, and only one in a jar can be
 }
 
 test "a piece from a jar takes as long to sink as a clipping does" {
-  var from_jar = with_bud_in_jar(), fresh = with_bud_in_jar()
-  expect from_jar.offer_again(1, 400) and fresh.offer(:lettuce, 400) == 2
+  var from_jar = with_old_favorite_in_jar(), fresh = with_old_favorite_in_jar()
+  expect from_jar.offer_again(1, 400) and fresh.offer(:lettuce, 400) == 3
   while from_jar.activity == :resting { routine.step(edit from_jar) }
   while fresh.activity == :resting { routine.step(edit fresh) }
   expect from_jar.now == time(8, 12, 30) and fresh.now == from_jar.now
@@ -271,9 +250,8 @@ type Moves = List<Move> where it.size <= 24
 test "she fetches in the order of a plain queue, through reloads and repeated offers" (
   moves: Moves,
 ) {
-  // In this dark current she turns down every kelp, so each goes back to its jar.
-  tank = Tank { scenery: [:sand, :meadow, :kelp, :reef, :grotto], pump_power: 100, brightness: 0 }
-  var world = World { seed: 1, tank, position: 160 }, queue = List<Int>()
+  // She turns down every kelp here, so each goes back to its jar.
+  var world = World { seed: 1, tank: dark_rapids, position: 160 }, queue = List<Int>()
   for id in 0..4 {
     _ = world.wardrobe.tie_ribbon(world.wardrobe.add_clipping(:kelp, 160, 0))
     world.wardrobe.retire(id, :declined)

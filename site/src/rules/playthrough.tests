@@ -3,7 +3,7 @@ import random { Rng }
 import ./album { Award }
 import ./clock
 import ./headline
-import ./helpers { ids }
+import ./helpers { ids, time }
 import ./look { Look }
 import ./news { News }
 import ./piece { Fate, Piece }
@@ -193,7 +193,7 @@ test "from eleven, however the tank is rearranged, she keeps to her spot and the
   seed: u32,
   position: Position,
 ) {
-  eleven = (3 * 24 + 11) * 60
+  eleven = time(4, 11, 0)
   var game = Playthrough(World { ..World(seed), now: eleven - 180, position })
   var rng = random.new(seed)
   while game.world.now < eleven {

@@ -1,6 +1,8 @@
 import json
 import ./headline
-import ./helpers { finish_molt, ids, new_in_summer, run_hours, time, wearing }
+import ./helpers {
+  dark_rapids, finish_molt, ids, new_in_summer, run_hours, run_until, time, wearing,
+}
 import ./hooks { Hook }
 import ./news { News }
 import ./piece { Place }
@@ -55,32 +57,29 @@ test "she molts every third morning, and picks over her old shell without leavin
   expect clock.date_text(world.next_molt) == "Day 7, 09:00"
 }
 
-// A time on her first molting day.
-fn day_four(hour: Int, minute: Int) -> Int { (3 * 24 + hour) * 60 + minute }
-
 // She's bare, so in the tank as it came the grotto is her favorite.
 fn resting_in(spot: Spot, now: Int) -> World { World { seed: 1, now, position: middle_of(spot) } }
 
 test "she molts in her favorite spot if she's there before eleven" {
-  var world = resting_in(2, day_four(8, 55))
+  var world = resting_in(2, time(4, 8, 55))
   skip_to_molt(edit world)
-  expect world.now == day_four(10, 35) and world.position == middle_of(4)
+  expect world.now == time(4, 10, 35) and world.position == middle_of(4)
 }
 
 test "at eleven she gives up on her favorite, and molts in the middle of the spot that she's in" {
-  var world = resting_in(0, day_four(8, 55))
-  while world.now < day_four(11, 0) { step(edit world) }
+  var world = resting_in(0, time(4, 8, 55))
+  run_until(edit world, time(4, 11, 0))
   expect world.around().scenery == :reef and world.activity == :walking
   while not world.is_molting() {
     expect not headline.of(world).contains("grotto")
     step(edit world)
   }
 
-  expect world.now == day_four(11, 20) and world.position == middle_of(3)
+  expect world.now == time(4, 11, 20) and world.position == middle_of(3)
 }
 
 test "a saved crab who's already late molts where she is, even if it's a later day" {
-  for (now, next_molt) in [(day_four(14, 55), "Day 7, 09:00"), (day_four(26, 0), "Day 8, 09:00")] {
+  for (now, next_molt) in [(time(4, 14, 55), "Day 7, 09:00"), (time(5, 2, 0), "Day 8, 09:00")] {
     var world = read_save(json.encode(resting_in(0, now))) else panic("it's a good save")
     expect not headline.of(world).contains("grotto")
     skip_to_molt(edit world)
@@ -91,8 +90,8 @@ test "a saved crab who's already late molts where she is, even if it's a later d
 }
 
 test "she molts before noon, though her favorite scenery is moved whenever she comes near" {
-  var world = resting_in(2, day_four(8, 55))
-  while not world.is_molting() and world.now < day_four(11, 55) {
+  var world = resting_in(2, time(4, 8, 55))
+  while not world.is_molting() and world.now < time(4, 11, 55) {
     if world.around().scenery == :grotto { world.tank.scenery.reverse() }
     step(edit world)
   }
@@ -124,7 +123,7 @@ test "she judges a clipping by the light that there is now" {
   for (now, is_worn) in [(12 * 60, true), (0, false)] {
     var world = World { seed: 1, now, tank: rapids, position: 160 }
     _ = world.offer(:kelp, 160)
-    for _ in 0..14 { step(edit world) }
+    run_until(edit world, now + 70)
     expect not world.wardrobe.pieces[0].is_loose() and world.wardrobe.pieces[0].is_worn() == is_worn
   }
 }
@@ -140,8 +139,7 @@ fn place_for(species: Species, take world: World) -> Place {
 test "she judges a clipping where she stands, and not in her favorite spot" {
   // With the lamp turned down, kelp's cover is 11. Its burden is 12 beside the pump, and 5 in the
   // grotto.
-  tank = Tank { scenery: [:sand, :meadow, :kelp, :reef, :grotto], pump_power: 100, brightness: 0 }
-  by_the_pump = World { seed: 1, tank, position: middle_of(0) }
+  by_the_pump = World { seed: 1, tank: dark_rapids, position: middle_of(0) }
   expect favorite_spot(by_the_pump) == 4
   expect place_for(:kelp, by_the_pump) == :gone(:declined)
   expect place_for(:kelp, World { ..by_the_pump, position: middle_of(4) }) is :hook(_)

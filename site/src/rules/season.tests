@@ -1,4 +1,4 @@
-import ./helpers { finish_molt, time }
+import ./helpers { finish_molt, run_until, time }
 import ./routine
 import ./world { World }
 
@@ -54,7 +54,7 @@ test "a wild clipping drops in the middle of the tank, and founds a family" {
 
 test "if the sand is full at six, that season has no wild clipping" {
   var world = just_before_six(6)
-  while world.now < time(12, 23, 55) { routine.step(edit world) }
+  run_until(edit world, time(12, 23, 55))
   expect newcomers(world).map(it => it.0) == List.filled(6, Species.tube)
 }
 

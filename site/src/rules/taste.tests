@@ -1,37 +1,33 @@
-import ./helpers { ids, time, wearing }
+import ./helpers { ids, meadow, time, wearing }
 import ./tank { middle_of }
 import ./world { World }
 
-const meadow = Surroundings {
-  scenery: :meadow,
-  light: 80,
-  current: 50,
-  danger: 20,
-  season: :winter,
-}
+// Green is neither in season nor out of it.
+const meadow_in_winter = Surroundings { ..meadow, season: :winter }
 
 test "an appraisal, worked out by hand" {
   // Cover is 5 × 70 × 0.9 / 10, protection is 5 × 70 × 0.2 / 10, and burden is 6 for the weight
   // and 1.25 for the drag.
-  expect appraise(:breadcrumb, 50, meadow) == Appraisal { cover: 31, protection: 7, burden: 7 }
-  expect appraise(:breadcrumb, 50, meadow).score() == 31
+  expect appraise(:breadcrumb, 50, meadow_in_winter)
+    == Appraisal { cover: 31, protection: 7, burden: 7 }
+  expect appraise(:breadcrumb, 50, meadow_in_winter).score() == 31
 
   // Against the wrong color, it gives 45% of the cover.
-  expect appraise(:breadcrumb, 50, Surroundings { ..meadow, scenery: :reef }).cover == 14
+  expect appraise(:breadcrumb, 50, Surroundings { ..meadow_in_winter, scenery: :reef }).cover == 14
 }
 
 test "her ranking changes with her surroundings" {
   pieces = wearing([(:kelp, :crown, 60), (:lettuce, :left_hip, 60), (:fire, :right_hip, 60)]).worn()
-  expect pieces.map(piece => score(piece, meadow)) == [13, 44, 13]
-  expect ids(ranked(pieces, meadow)) == [1, 0, 2]
-  expect ids(ranked(pieces, Surroundings { ..meadow, scenery: :kelp })) == [0, 1, 2]
-  expect ids(ranked(pieces, Surroundings { ..meadow, danger: 100 })) == [2, 1, 0]
+  expect pieces.map(piece => score(piece, meadow_in_winter)) == [13, 44, 13]
+  expect ids(ranked(pieces, meadow_in_winter)) == [1, 0, 2]
+  expect ids(ranked(pieces, Surroundings { ..meadow_in_winter, scenery: :kelp })) == [0, 1, 2]
+  expect ids(ranked(pieces, Surroundings { ..meadow_in_winter, danger: 100 })) == [2, 1, 0]
 }
 
 test "in a tie she prefers the older piece" {
   pieces = wearing([(:kelp, :crown, 60), (:kelp, :left_hip, 60)]).worn()
-  expect ids(ranked(pieces, meadow)) == [0, 1]
-  expect ranked([], meadow).is_empty()
+  expect ids(ranked(pieces, meadow_in_winter)) == [0, 1]
+  expect ranked([], meadow_in_winter).is_empty()
 }
 
 test "kelp in a dark, strong current is more trouble than it's worth" {

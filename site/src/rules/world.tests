@@ -1,6 +1,5 @@
 import ./biography
-import ./helpers { finish_molt, ids, time }
-import ./routine
+import ./helpers { finish_molt, ids, run_until, run_until_judged, time }
 
 // A save from the middle of her first molt, with a piece on each shell and one on the sand.
 const mid_molt: Str = embed "samples/mid_molt.json"
@@ -44,7 +43,7 @@ test "in an older save, every bud still budded from its parent" {
 
 test "an older save from day 15 gets its first wild clipping on day 19" {
   var world = read_save(day_15) else panic("it's a good save")
-  while world.now < time(20, 0, 0) { routine.step(edit world) }
+  run_until(edit world, time(20, 0, 0))
   clippings = world.wardrobe.pieces[14..].filter(piece => piece.origin.parent is none)
   expect clippings.map(piece => (piece.origin.species, Int(piece.origin.born)))
     == [(Species.wrack, time(19, 6, 0))]
@@ -57,7 +56,7 @@ test "an older save's waiting clippings are fetched before any that's dropped la
   expect world.offer_again(0, 400)
   for id in [12, 13, 0] {
     expect world.next_to_fetch()?.id == id
-    while world.wardrobe.pieces[id].is_loose() { routine.step(edit world) }
+    run_until_judged(edit world, id)
   }
 }
 
