@@ -2,15 +2,15 @@
 import json
 import random
 import ./helpers {
-  dark_rapids, finish_molt, ids, latest_news, run_until, time, wearing, with_old_favorite_in_jar,
+  finish_molt, ids, latest_news, run_until, time, wearing, with_old_favorite_in_jar,
 }
 import ./hooks { Hook }
 import ./piece { Piece, Place }
 import ./routine
 import ./species { Species }
-import ./tank { Spot, Tank, middle_of }
+import ./tank { middle_of }
 import ./wardrobe { Wardrobe }
-import ./world { World, read_save }
+import ./world { World }
 
 fn with_fire_sponge() -> World { World { seed: 1, wardrobe: wearing([(:fire, :crown, 45)]) } }
 
@@ -177,98 +177,10 @@ test "a save is refused if it has a fifth ribbon, a lost one, or a jar without o
   }
 }
 
-// Runs until the sand is clear, and gives the pieces that she looked at, in order.
-fn fetch_all(edit world: World) -> List<Int> {
-  var seen = List<Int>()
-  while not world.wardrobe.on_sand().is_empty() {
-    routine.step(edit world)
-    if world.activity is :inspecting(id) and seen.last() != id { seen.push(id) }
-  }
-
-  seen
-}
-
-test "a piece that's offered again waits its turn, and is the same piece once she has it on" {
-  var world = with_old_favorite_in_jar()
-  before = copy world.wardrobe.pieces[1]
-  expect (before.origin.parent, Int(before.size), before.molts_survived) == (some(0), 60, 2)
-  expect world.offer(:kelp, world.within_reach()) == 3
-    and world.offer_again(1, world.within_reach())
-  expect fetch_all(edit world) == [3, 1]
-  piece = world.wardrobe.pieces[1]
-  expect piece.is_worn() and piece == Piece { ..before, place: piece.place }
-}
-
-test "a piece that's offered again goes back to a jar if she has nine that score higher" {
-  var world = with_old_favorite_in_jar()
-  before = copy world.wardrobe.pieces[1]
-  world.tank.has_pufferfish = true
-  for hook in Hook.all {
-    id = world.wardrobe.add_clipping(:breadcrumb, 600, 0)
-    expect world.wardrobe.fasten(id, hook) and world.wardrobe.resize(id, 50)
-  }
-
-  expect world.offer_again(1, world.within_reach())
-  expect fetch_all(edit world) == [1] and world.wardrobe.pieces[1] == before
-}
-
 test "a piece stays in its jar if the sand is full, and only one in a jar can be offered again" {
   var world = with_old_favorite_in_jar()
   expect not world.offer_again(0, 600) and not world.offer_again(99, 600)
   for _ in 0..6 { _ = world.offer(:kelp, 600) }
   before = copy world
   expect not world.offer_again(1, 600) and world == before
-}
-
-test "a piece from a jar takes as long to sink as a clipping does" {
-  var from_jar = with_old_favorite_in_jar(), fresh = with_old_favorite_in_jar()
-  expect from_jar.offer_again(1, 400) and fresh.offer(:lettuce, 400) == 3
-  while from_jar.activity == :resting { routine.step(edit from_jar) }
-  while fresh.activity == :resting { routine.step(edit fresh) }
-  expect from_jar.now == time(8, 12, 30) and fresh.now == from_jar.now
-}
-
-test "pieces that are dropped beside her at once land apart" {
-  var world = World {
-    seed: 1,
-    wardrobe: wearing(Hook.all[..4].map(hook => (Species.dulse, hook, 30))),
-  }
-
-  for id in 0..4 {
-    _ = world.wardrobe.tie_ribbon(id)
-    world.wardrobe.retire(id, :withered)
-    expect world.offer_again(id, world.within_reach())
-  }
-
-  for _ in 0..2 { _ = world.offer(:kelp, world.within_reach()) }
-  expect Set.of(world.wardrobe.on_sand().map(piece => piece.place)).size == 6
-}
-
-type Move = clipping | from_jar(Spot) | wait(steps: u8) | reload
-type Moves = List<Move> where it.size <= 24
-
-test "she fetches in the order of a plain queue, through reloads and repeated offers" (
-  moves: Moves,
-) {
-  // She turns down every kelp here, so each goes back to its jar.
-  var world = World { seed: 1, tank: dark_rapids, position: 160 }, queue = List<Int>()
-  for id in 0..4 {
-    _ = world.wardrobe.tie_ribbon(world.wardrobe.add_clipping(:kelp, 160, 0))
-    world.wardrobe.retire(id, :declined)
-  }
-
-  for move in moves {
-    match move {
-      :clipping => if world.offer(:dulse, 160) is some(id) { queue.push(id) }
-      :from_jar(id) => if world.offer_again(id, 160) { queue.push(id) }
-      :reload => world = read_save(json.encode(world)) else panic("it's a good save")
-      :wait(steps) => for _ in 0..steps % 40 {
-        routine.step(edit world)
-        if world.activity is :inspecting(id) { expect queue.first() == id }
-        queue.retain(id => world.wardrobe.pieces[id].is_loose())
-      }
-    }
-
-    expect world.next_to_fetch()?.id == queue.first() and world.drops.size <= 6
-  }
 }

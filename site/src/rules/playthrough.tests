@@ -1,15 +1,20 @@
-// Whole games, in which each step's diary, album and caption are checked against what happened.
+// Whole games, which have to keep the rules, and whose diary, album and caption have to tell what
+// happened.
+import json
 import random { Rng }
 import ./album { Award }
 import ./clock
 import ./headline
 import ./helpers { ids, time }
+import ./hooks { Hook }
 import ./look { Look }
 import ./news { News }
 import ./piece { Fate, Piece }
 import ./rosettes { Rosette }
-import ./tank { middle_of }
+import ./species { Percent }
+import ./tank { Side, Spot, middle_of }
 import ./taste
+import ./world { read_save }
 
 fn has_come_about(news: News, before: World, after: World) -> Bool {
   was = before.wardrobe.pieces
@@ -221,4 +226,63 @@ test "skipping to a molt gives the same world as waiting for it" (seed: u32, spe
   while not waited.is_molting() { routine.step(edit waited) }
   game.skip_to_molt()
   expect game.world == waited
+}
+
+type Play =
+  | offer(Species, Position)
+  | handle(nth_living: u8, Handling)
+  | move_lamp(Position, Percent)
+  | set_pump(Side, Percent)
+  | swap_scenery(Spot, Spot)
+  | toggle_pufferfish
+  | wait(steps: u8)
+  | skip
+
+type Handling = tie_ribbon | untie_ribbon | take_cutting | offer_again(Position) | release
+
+fn play(edit world: World, move: Play) {
+  match move {
+    :offer(species, position) => _ = world.offer(species, position)
+    :handle(nth, handling) => {
+      living = ids(world.wardrobe.pieces.filter(piece => piece.is_alive()))
+      if not living.is_empty() { handle(edit world, living[nth % living.size], handling) }
+    }
+    :move_lamp(position, level) =>
+      (world.tank.lamp_position, world.tank.brightness) = (position, level)
+    :set_pump(side, power) => (world.tank.pump_side, world.tank.pump_power) = (side, power)
+    :swap_scenery(a, b) => world.tank.scenery.swap(a, b)
+    :toggle_pufferfish => world.tank.has_pufferfish = not world.tank.has_pufferfish
+    :wait(steps) => for _ in 0..steps { routine.step(edit world) }
+    :skip => routine.skip_to_molt(edit world)
+  }
+}
+
+// The player may try anything on any living piece, and is often refused.
+fn handle(edit world: World, id: PieceId, handling: Handling) {
+  match handling {
+    :tie_ribbon => _ = world.wardrobe.tie_ribbon(id)
+    :untie_ribbon => world.wardrobe.untie_ribbon(id)
+    :take_cutting => _ = world.take_cutting(id) catch _ { return }
+    :offer_again(position) => _ = world.offer_again(id, position)
+    :release => world.wardrobe.release(id)
+  }
+}
+
+test "however the game is played, it keeps its rules and can be saved" (
+  seed: u32,
+  moves: List<Play>,
+) {
+  set_time_limit(120s)
+  var world = World(seed)
+  for move in moves {
+    before = copy world.wardrobe.pieces
+    play(edit world, move)
+    worn = world.wardrobe.worn()
+    expect Hook.all.all(hook => worn.count(piece => piece.place == :hook(hook)) <= 1)
+    expect worn.sum(piece => piece.size * piece.origin.species.density) <= world.wardrobe.limit()
+    expect before.all(piece => world.wardrobe.pieces[piece.id].origin == piece.origin)
+    expect world.wardrobe.is_soft == (world.activity == :picking_over)
+  }
+
+  expect read_save(json.encode(world)) == world
 }

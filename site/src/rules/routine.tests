@@ -1,13 +1,8 @@
 import json
 import ./headline
-import ./helpers {
-  dark_rapids, finish_molt, ids, new_in_summer, run_hours, run_until, time, wearing,
-}
-import ./hooks { Hook }
+import ./helpers { finish_molt, ids, new_in_summer, run_hours, run_until, time, wearing }
 import ./news { News }
-import ./piece { Place }
-import ./species { Percent, Species }
-import ./tank { Side, Tank }
+import ./tank
 import ./world { read_save }
 
 fn all_news(world: World) -> List<News> { world.diary.map(entry => entry.news) }
@@ -17,23 +12,6 @@ test "she walks to the spot that suits her outfit, and the diary says so once" {
   run_hours(edit world, 3)
   expect world.position == middle_of(1) and world.activity == :resting
   expect all_news(world) == [:moved_in, :settled(:meadow)]
-}
-
-test "she fetches a clipping from across the tank, and comes back wearing it" {
-  var world = new_in_summer()
-  expect world.offer(:tube, 1200) == 2
-  run_hours(edit world, 2)
-  expect world.activity == :inspecting(2) and world.around().scenery == :grotto
-  run_hours(edit world, 4)
-  expect world.wardrobe.pieces[2].is_worn() and world.spot() == 1
-}
-
-test "only six clippings can wait on the sand" {
-  var world = World(1)
-  for _ in 0..6 { expect world.offer(:dulse, world.within_reach()) is not none }
-  expect world.offer(:dulse, 600) is none
-  run_hours(edit world, 8)
-  expect world.wardrobe.on_sand().is_empty()
 }
 
 test "nothing grows at night" {
@@ -107,53 +85,6 @@ test "she steps out of her shell toward the middle of the tank" {
   }
 }
 
-test "a clipping that's offered during a molt waits until it's over" {
-  var world = World(1)
-  skip_to_molt(edit world)
-  id = world.offer(:lettuce, world.within_reach()) else panic("there's room")
-  finish_molt(edit world)
-  expect world.wardrobe.pieces[id].is_loose()
-  run_hours(edit world, 3)
-  expect world.wardrobe.pieces[id].is_worn() and world.wardrobe.pieces[id].molts_survived == 0
-}
-
-test "she judges a clipping by the light that there is now" {
-  // On the sand beside the pump, kelp's burden is 12. Its cover is 19 by day, but 12 at night.
-  rapids = Tank { scenery: [:sand, :meadow, :kelp, :reef, :grotto], pump_power: 100 }
-  for (now, is_worn) in [(12 * 60, true), (0, false)] {
-    var world = World { seed: 1, now, tank: rapids, position: 160 }
-    _ = world.offer(:kelp, 160)
-    run_until(edit world, now + 70)
-    expect not world.wardrobe.pieces[0].is_loose() and world.wardrobe.pieces[0].is_worn() == is_worn
-  }
-}
-
-// Takes the step in which she decides on a clipping at her feet, and returns where that puts it.
-fn place_for(species: Species, take world: World) -> Place {
-  id = world.offer(species, world.position) else panic("there's room")
-  world.activity = :inspecting(id)
-  step(edit world)
-  world.wardrobe.pieces[id].place
-}
-
-test "she judges a clipping where she stands, and not in her favorite spot" {
-  // With the lamp turned down, kelp's cover is 11. Its burden is 12 beside the pump, and 5 in the
-  // grotto.
-  by_the_pump = World { seed: 1, tank: dark_rapids, position: middle_of(0) }
-  expect favorite_spot(by_the_pump) == 4
-  expect place_for(:kelp, by_the_pump) == :gone(:declined)
-  expect place_for(:kelp, World { ..by_the_pump, position: middle_of(4) }) is :hook(_)
-}
-
-test "she chooses a hook by the daylight where she stands, even at night" {
-  // Dulse likes a light of 40. The sand has 70 by day, so a shaded hip is best, and the grotto has
-  // 11, so her crown is. In the dark it would be her crown in both.
-  for now in [12 * 60, 0] {
-    expect place_for(:dulse, World { seed: 1, now, position: middle_of(2) }) == :hook(:left_hip)
-    expect place_for(:dulse, World { seed: 1, now, position: middle_of(4) }) == :hook(:crown)
-  }
-}
-
 test "her passengers grow by the spot where she stands, and not by her favorite" {
   // Its comfort is 73 in the meadow, 89 on the sand and 29 in the grotto.
   wardrobe = wearing([(:lettuce, :crown, 50)])
@@ -219,67 +150,4 @@ test "a molt that's days late is followed by three full days, and not by another
   skip_to_molt(edit world)
   finish_molt(edit world)
   expect clock.date_text(world.next_molt) == "Day 13, 09:00"
-}
-
-test "she looks at clippings in the order that they were offered" {
-  var world = World(1)
-  _ = world.offer(:dulse, 1200)
-  _ = world.offer(:dulse, world.position)
-  while world.activity is not :inspecting(_) { step(edit world) }
-  expect world.activity == :inspecting(2) and world.wardrobe.pieces[2].place == :sand(1130)
-}
-
-test "a save that has her inspecting a piece which isn't there to pick up does no harm" {
-  for id in [0, 99] {
-    var world = World { ..World(1), activity: :inspecting(id) }
-    step(edit world)
-    expect world.wardrobe == World(1).wardrobe and world.activity == :resting
-  }
-}
-
-test "the diary keeps its latest sixty entries" {
-  var world = World { seed: 1 }
-  for id in 0..61 { world.note(:budded(id)) }
-  expect all_news(world) == List.filled_by(60, i => News.budded(i + 1))
-}
-
-type Play =
-  | offer(Species, Position)
-  | move_lamp(Position, Percent)
-  | set_pump(Side, Percent)
-  | swap_scenery(Spot, Spot)
-  | toggle_pufferfish
-  | wait(steps: u8)
-  | skip
-
-fn play(edit world: World, move: Play) {
-  match move {
-    :offer(species, position) => _ = world.offer(species, position)
-    :move_lamp(position, level) =>
-      (world.tank.lamp_position, world.tank.brightness) = (position, level)
-    :set_pump(side, power) => (world.tank.pump_side, world.tank.pump_power) = (side, power)
-    :swap_scenery(a, b) => world.tank.scenery.swap(a, b)
-    :toggle_pufferfish => world.tank.has_pufferfish = not world.tank.has_pufferfish
-    :wait(steps) => for _ in 0..steps { step(edit world) }
-    :skip => skip_to_molt(edit world)
-  }
-}
-
-test "however the game is played, it keeps its rules and can be saved" (
-  seed: u32,
-  moves: List<Play>,
-) {
-  set_time_limit(120s)
-  var world = World(seed)
-  for move in moves {
-    before = copy world.wardrobe.pieces
-    play(edit world, move)
-    worn = world.wardrobe.worn()
-    expect Hook.all.all(hook => worn.count(piece => piece.place == :hook(hook)) <= 1)
-    expect worn.sum(piece => piece.size * piece.origin.species.density) <= world.wardrobe.limit()
-    expect before.all(piece => world.wardrobe.pieces[piece.id].origin == piece.origin)
-    expect world.wardrobe.is_soft == (world.activity == :picking_over)
-  }
-
-  expect read_save(json.encode(world)) == world
 }

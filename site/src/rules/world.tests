@@ -71,3 +71,9 @@ test "a save is refused if it's edited to break a rule" {
 
   expect read_save(mid_molt.replace(was, edited)) is none
 }
+
+test "the diary keeps its latest sixty entries" {
+  var world = World { seed: 1 }
+  for id in 0..61 { world.note(:budded(id)) }
+  expect world.diary.map(entry => entry.news) == List.filled_by(60, i => News.budded(i + 1))
+}
