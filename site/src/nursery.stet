@@ -7,7 +7,7 @@ import ./hand { hand }
 import ./ribbon { RibbonButton, RibbonMark }
 import ./rules/biography
 import ./rules/piece { Piece }
-import ./rules/wardrobe { ribbon_count }
+import ./rules/wardrobe { jar_count, ribbon_count }
 import ./season_mark { SeasonMark }
 
 live jarred = game.world.wardrobe.in_jars()
@@ -29,7 +29,7 @@ pub view Nursery(offering: hand) {
     </header>
     <ul class="shelf" on.touchmove={if offering.is_lifted { event.prevent_default() }}>
       for piece in @jarred { <Jar piece={piece} offering={offering}/> }
-      for _ in @jarred.size..ribbon_count {
+      for _ in @jarred.size..jar_count {
         <li class="jar vacant">
           <div class="glass"><Glass content={none}/></div><p>"Empty jar"</p>
         </li>

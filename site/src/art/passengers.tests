@@ -84,9 +84,10 @@ test "what she left on one shell doesn't come back when the next molt follows at
   expect stage.passengers.figures.keys() == [1]
 }
 
-// `unseen` is time that passes with no frames, as in a hidden tab that follows another.
-type Scene = offer(Species) | watch(steps: u8) | unseen(steps: u8) | skip | watch_molt
-type Scenes = List<Scene> where it.size <= 8
+// What happens next on the stage. `unseen` is time that passes with no frames, as in a hidden tab
+// that follows another.
+type Cue = offer(Species) | watch(steps: u8) | unseen(steps: u8) | skip | watch_molt
+type Cues = List<Cue> where it.size <= 8
 
 // Shows one step at normal speed. `gone_for` counts the frames since each piece went.
 fn Stage.watch_step(edit self, edit gone_for: Map<PieceId, Int>) {
@@ -105,15 +106,15 @@ fn Stage.watch_step(edit self, edit gone_for: Map<PieceId, Int>) {
   }
 }
 
-test "every living piece is shown, and any other fades out within four seconds" (scenes: Scenes) {
+test "every living piece is shown, and any other fades out within four seconds" (cues: Cues) {
   set_time_limit(2m)
   var stage = new_stage(), gone_for = Map<PieceId, Int>()
 
   // This is more than her soft shell can bear.
   stage.world.wardrobe =
     wearing([(:fire, :left_hip, 100), (:tube, :right_hip, 100), (:dulse, :crown, 100)])
-  for scene in [Scene.skip, :watch_molt] + scenes + [Scene.watch_molt] {
-    match scene {
+  for cue in [Cue.skip, :watch_molt] + cues + [Cue.watch_molt] {
+    match cue {
       :offer(species) => _ = stage.world.offer(species, stage.world.within_reach())
       :watch(steps) => for _ in 0..steps { stage.watch_step(edit gone_for) }
       :unseen(steps) => for _ in 0..steps { routine.step(edit stage.world) }

@@ -27,7 +27,8 @@ pub fn whereabouts(piece: Piece) -> Text {
   }
 }
 
-// A living piece's age and ancestry, and the molts that it has come through.
+// Where a piece came from and how long ago, and the molts that it has come through. It reads just
+// as well for one that's gone, whose fate is left to `whereabouts`.
 pub fn history(piece: Piece, pieces: [Piece], now: Minute) -> Text {
   ancestry = match piece.origin.parent {
     some(parent) if piece.origin.is_cutting => "was cut from {pieces[parent].origin.name}"

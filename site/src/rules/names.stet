@@ -20,7 +20,7 @@ pub fn for_clipping(earlier: Size) -> Text {
 }
 
 // The name for a bud or a cutting whose family already has this many members.
-pub fn for_bud(founder: Str, members: Size) -> Text { "{founder} {roman(members + 1)}" }
+pub fn for_child(founder: Str, members: Size) -> Text { "{founder} {roman(members + 1)}" }
 
 fn roman(number: Int) -> Text {
   var left = number, text = ""
@@ -35,4 +35,4 @@ fn roman(number: Int) -> Text {
 }
 
 expect for_clipping(0) == "Mabel" and for_clipping(39) == "Lottie" and for_clipping(41) == "Otis-2"
-expect for_bud("Mabel", 1) == "Mabel II" and for_bud("Otis", 48) == "Otis XLIX"
+expect for_child("Mabel", 1) == "Mabel II" and for_child("Otis", 48) == "Otis XLIX"

@@ -1,9 +1,9 @@
 // One crab's game, as the page holds it. The page can read the world but can't write it, so every
 // move has to be one of these methods, and has to keep the claims below.
 import ./piece { Piece, PieceId }
-import ./rosettes
 import ./routine
 import ./schedule { is_on_schedule }
+import ./shrinking
 import ./species { Species }
 import ./tank { Position, Tank }
 import ./world { World }
@@ -95,8 +95,11 @@ pub fn Playthrough.take_cutting(edit self, parent_id: PieceId) -> PieceId {
   }
 
   id = @world.take_cutting(parent_id)
+
+  // These steps are for the claim that every method keeps `has_her_rosettes`. No other move changes
+  // the size of a piece that she wears without the judges seeing it.
   prove @world.wardrobe.pieces[..id].filter(piece => piece.is_worn()) == @world.wardrobe.worn()
-  proof rosettes.shrinking_earns_nothing(
+  proof shrinking.earns_no_rosette(
     @world.look(),
     before.look(),
     @world.wardrobe.pieces[..id],

@@ -12,6 +12,9 @@ import ./tank { Position }
 
 pub const ribbon_count = 4
 
+// There's a jar for each ribbon, so a piece that its ribbon saves always has one to go to.
+pub const jar_count = ribbon_count
+
 // A piece grows no larger than this in a jar.
 pub const jar_size = 60
 
@@ -301,7 +304,7 @@ pub fn Wardrobe.bud(edit self, parent_id: PieceId, hook: Hook, now: Minute) -> P
 fn Wardrobe.next_child_of(self, parent: Piece, now: Minute, is_cutting: Bool) -> Origin {
   founder = parent.origin.founder
   Origin {
-    name: names.for_bud(@pieces[founder].origin.name, @family(founder).size),
+    name: names.for_child(@pieces[founder].origin.name, @family(founder).size),
     species: parent.origin.species,
     born: now,
     parent: parent.id,
@@ -324,7 +327,7 @@ pub fn Wardrobe.take_cutting(edit self, parent_id: PieceId, now: Minute) -> Piec
   parent = copy @pieces[parent_id]
   if not parent.is_worn() { fail Refusal.not_worn }
   if parent.size < smallest_to_cut { fail Refusal.too_small }
-  if @in_jars().size >= ribbon_count { fail Refusal.no_jar }
+  if @in_jars().size >= jar_count { fail Refusal.no_jar }
   if @ribboned().size >= ribbon_count { fail Refusal.no_ribbon }
 
   id = @pieces.size
