@@ -151,13 +151,16 @@ pub fn skip_to_molt() {
 
 // Drops a clipping at a place along the tank, or else beside her.
 pub fn offer(species: Species, position: Position? = none) {
-  if @playthrough.offer(species, position else @world.within_reach()) is none { say_sand_is_full() }
+  if @playthrough.offer(species, position else @world.place_beside_her()) is none {
+    say_sand_is_full()
+  }
+
   save()
 }
 
 // Does the same with a piece from its jar.
 pub fn offer_again(id: PieceId, position: Position? = none) {
-  is_dropped = @playthrough.offer_again(id, position else @world.within_reach())
+  is_dropped = @playthrough.offer_again(id, position else @world.place_beside_her())
   if not is_dropped and @world.is_sand_full() { say_sand_is_full() }
   save()
 }

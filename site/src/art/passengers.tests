@@ -115,7 +115,7 @@ test "every living piece is shown, and any other fades out within four seconds" 
     wearing([(:fire, :left_hip, 100), (:tube, :right_hip, 100), (:dulse, :crown, 100)])
   for cue in [Cue.skip, :watch_molt] + cues + [Cue.watch_molt] {
     match cue {
-      :offer(species) => _ = stage.world.offer(species, stage.world.within_reach())
+      :offer(species) => _ = stage.world.offer(species, stage.world.place_beside_her())
       :watch(steps) => for _ in 0..steps { stage.watch_step(edit gone_for) }
       :unseen(steps) => for _ in 0..steps { routine.step(edit stage.world) }
       :skip => routine.skip_to_molt(edit stage.world)

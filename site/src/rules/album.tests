@@ -79,7 +79,7 @@ test "a rosette that she earns while picking over her old shell is won as her ne
 fn won_with(tank: Tank, clippings: [Species]) -> List<Rosette> {
   var world = World { ..World(7), tank }
   for _ in 0..24 {
-    for species in clippings { _ = world.offer(species, world.within_reach()) }
+    for species in clippings { _ = world.offer(species, world.place_beside_her()) }
     run_hours(edit world, 24)
   }
 

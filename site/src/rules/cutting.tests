@@ -68,7 +68,7 @@ test "a cutting grows in its jar by day, up to 60" {
 test "a cutting that's offered at once is fastened to her crown, and is still a cutting" {
   var world = World(1)
   id = world.take_cutting(0)
-  expect world.offer_again(id, world.within_reach())
+  expect world.offer_again(id, world.place_beside_her())
   run_until_judged(edit world, id)
   expect world.wardrobe.pieces[id].place == :hook(:crown)
   expect story(world, id).starts_with("Mabel II was cut from Mabel")

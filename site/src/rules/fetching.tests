@@ -42,7 +42,10 @@ fn fetch_all(edit world: World) -> List<Int> {
 
 test "only six clippings can wait on the sand" {
   var world = World(1)
-  for _ in 0..6 { expect world.offer(:dulse, world.within_reach()) is not none }
+  for _ in 0..6 {
+    expect world.offer(:dulse, world.place_beside_her()) is not none
+  }
+
   expect world.offer(:dulse, 600) is none
   run_hours(edit world, 8)
   expect world.wardrobe.on_sand().is_empty()
@@ -52,8 +55,8 @@ test "wherever she stands, six pieces that are dropped beside her land apart, in
   for position in 160..=1040 {
     var world = World { ..World(1), position }, places = List<Int>()
     for _ in 0..6 {
-      places.push(world.within_reach())
-      _ = world.offer(:dulse, world.within_reach())
+      places.push(world.place_beside_her())
+      _ = world.offer(:dulse, world.place_beside_her())
     }
 
     expect places.all(place => spot_at(place) == world.spot() and (place - position).abs() <= 90)
@@ -71,10 +74,10 @@ test "pieces that are dropped beside her at once land apart" {
   for id in 0..4 {
     _ = world.wardrobe.tie_ribbon(id)
     world.wardrobe.retire(id, :withered)
-    expect world.offer_again(id, world.within_reach())
+    expect world.offer_again(id, world.place_beside_her())
   }
 
-  for _ in 0..2 { _ = world.offer(:kelp, world.within_reach()) }
+  for _ in 0..2 { _ = world.offer(:kelp, world.place_beside_her()) }
   expect Set.of(world.wardrobe.on_sand().map(piece => piece.place)).size == 6
 }
 
@@ -101,8 +104,8 @@ test "a piece that's offered again waits its turn, and is the same piece once sh
   var world = with_old_favorite_in_jar()
   before = copy world.wardrobe.pieces[1]
   expect (before.origin.parent, Int(before.size), before.molts_survived) == (some(0), 60, 2)
-  expect world.offer(:kelp, world.within_reach()) == 3
-    and world.offer_again(1, world.within_reach())
+  expect world.offer(:kelp, world.place_beside_her()) == 3
+    and world.offer_again(1, world.place_beside_her())
   expect fetch_all(edit world) == [3, 1]
   piece = world.wardrobe.pieces[1]
   expect piece.is_worn() and piece == Piece { ..before, place: piece.place }
@@ -119,7 +122,7 @@ test "a piece from a jar takes as long to sink as a clipping does" {
 test "a clipping that's offered during a molt waits until it's over" {
   var world = World(1)
   routine.skip_to_molt(edit world)
-  id = world.offer(:lettuce, world.within_reach()) else panic("there's room")
+  id = world.offer(:lettuce, world.place_beside_her()) else panic("there's room")
   finish_molt(edit world)
   expect world.wardrobe.pieces[id].is_loose()
   run_hours(edit world, 3)
@@ -294,6 +297,6 @@ test "a piece that's offered again goes back to a jar if she has nine that score
     expect world.wardrobe.fasten(id, hook) and world.wardrobe.resize(id, 50)
   }
 
-  expect world.offer_again(1, world.within_reach())
+  expect world.offer_again(1, world.place_beside_her())
   expect fetch_all(edit world) == [1] and world.wardrobe.pieces[1] == before
 }

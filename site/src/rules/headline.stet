@@ -17,7 +17,9 @@ pub fn of(world: World) -> Text {
 
   // Once a molt is due, she fetches nothing and makes for her favorite spot, even at night.
   if world.now < world.next_molt or world.activity is :inspecting(_) {
-    if world.next_to_fetch() is some(clipping) { return "She has her eye on {clipping.title()}." }
+    if world.next_to_fetch() is some(drop) {
+      return "She has her eye on {world.wardrobe.pieces[drop.id].title()}."
+    }
 
     if not clock.is_daytime(world.now) { return "The lamp is out, and she’s on the prowl." }
   }

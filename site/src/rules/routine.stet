@@ -6,6 +6,7 @@ import ./growth
 import ./habits
 import ./news { News }
 import ./piece { Piece, PieceId }
+import ./sand { Drop, reach }
 import ./schedule { bare_hooks, is_on_schedule, is_the_morning_of }
 import ./season { Season }
 import ./tank { Position, Spot, Surroundings, middle_of, spot_count }
@@ -17,7 +18,6 @@ pub const step_minutes = 5
 
 // These are distances along the floor.
 pub const stride = 24
-const reach = 90
 const step_out_of_shell = 100
 const shell_slide = 85
 
@@ -346,8 +346,8 @@ fn choose_what_to_do(edit world: World) {
   if world.now >= world.next_molt {
     spot = if world.must_molt_here() { world.spot() } else { favorite_spot(world) }
     if walk_to(edit world, middle_of(spot)) { begin(edit world, :molting, molting_time) }
-  } else if world.next_to_fetch() is some(clipping) {
-    fetch(edit world, clipping)
+  } else if world.next_to_fetch() is some(drop) {
+    fetch(edit world, drop)
   } else if clock.is_daytime(world.now) {
     settle(edit world)
   } else {
@@ -391,14 +391,14 @@ fn settle(edit world: World) {
 }
 
 // She judges by the spot that she's in, so it isn't enough to reach a piece from next door.
-fn fetch(edit world: World, clipping: Piece) {
-  :sand(position) = clipping.place else return
+fn fetch(edit world: World, drop: Drop) {
+  :sand(position) = world.wardrobe.pieces[drop.id].place else return
   if (position - world.position).abs() > reach or tank.spot_at(position) != world.spot() {
     _ = walk_to(edit world, position)
-  } else if world.now - world.dropped_at(clipping) < sinking_time {
+  } else if world.now - drop.at < sinking_time {
     world.activity = :resting
   } else {
-    begin(edit world, :inspecting(clipping.id), inspecting_time)
+    begin(edit world, :inspecting(drop.id), inspecting_time)
   }
 }
 

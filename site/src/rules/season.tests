@@ -62,7 +62,7 @@ test "her outfit keeps changing, and she carries nothing over for a whole year" 
   var world = World(1)
   for molt in 0..24 {
     for i in 0..3 {
-      _ = world.offer(Species.all[(3 * molt + i) % 8], world.within_reach())
+      _ = world.offer(Species.all[(3 * molt + i) % 8], world.place_beside_her())
     }
 
     routine.skip_to_molt(edit world)

@@ -7,6 +7,7 @@ import ./look { Look }
 import ./news { News }
 import ./piece { Growth, Piece, PieceId }
 import ./rosettes { Rosette }
+import ./sand { Drop, clear_of_walls }
 import ./season { Season }
 import ./species { Species }
 import ./tank { Position, Spot, Surroundings, Tank }
@@ -21,9 +22,6 @@ const hours_to_reach_favorite = 2
 pub type Activity = resting | walking | inspecting(PieceId) | molting | picking_over
 
 pub data Entry { at: Minute, news: News }
-
-// The time at which a piece was dropped into the tank.
-pub data Drop { id: PieceId, at: Minute }
 
 pub data World {
   seed: u32,
@@ -40,14 +38,12 @@ pub data World {
   // The newest entry is last.
   diary: List<Entry> = [],
   album: Album = Album {},
-  // What has been dropped on the sand, with the newest last. Some may have been fetched since. An
-  // older save has none, and its clippings were dropped as they were born.
+  // The queue of pieces to fetch, which sand.stet keeps.
   drops: List<Drop> = [],
 }
 
 pub Activity is Json
 pub Entry is Json
-pub Drop is Json
 pub World is Json
 
 // It's the same game, at the same time or later. A piece's age is the time since its birthday, so
@@ -170,7 +166,7 @@ pub fn World.offer(edit self, species: Species, position: Position) -> PieceId? 
 
   if @is_sand_full() { return none }
   id = @wardrobe.add_clipping(species, clear_of_walls(position), @now)
-  @note_drop(id)
+  sand.join_queue(edit @drops, Drop { id, at: @now }, @wardrobe.on_sand())
   id
 }
 
@@ -188,7 +184,7 @@ pub fn World.offer_again(edit self, id: PieceId, position: Position) -> Bool {
 
   if @wardrobe.pieces.get(id)?.place != :jar or @is_sand_full() { return false }
   @wardrobe.take_from_jar(id, clear_of_walls(position))
-  @note_drop(id)
+  sand.join_queue(edit @drops, Drop { id, at: @now }, @wardrobe.on_sand())
   true
 }
 
@@ -204,38 +200,11 @@ pub fn World.take_cutting(edit self, parent_id: PieceId) -> PieceId {
 
 pub fn World.is_sand_full(self) -> Bool { @wardrobe.on_sand().size >= most_on_sand }
 
-fn clear_of_walls(position: Position) -> Position { position.clamp(70, tank.width - 70) }
+pub fn World.next_to_fetch(self) -> Drop? { sand.first_in_queue(@drops, @wardrobe.on_sand()) }
 
-fn World.note_drop(edit self, id: PieceId) {
-  on_sand = @wardrobe.on_sand().map(piece => piece.id)
-  @drops.retain(drop => drop.id != id and on_sand.has(drop.id))
-  @drops.push(Drop { id, at: @now })
-}
-
-// She fetches pieces in the order that they were dropped.
-pub fn World.next_to_fetch(self) -> Piece? {
-  @wardrobe.on_sand().min_by(piece => @drops.find_where(drop => drop.id == piece.id) else -1)
-}
-
-pub fn World.dropped_at(self, piece: Piece) -> Minute {
-  @drops.first_where(drop => drop.id == piece.id)?.at else piece.origin.born
-}
-
-// A place within her reach and in her spot, for a piece that wasn't aimed. Each lands apart from
-// the last few.
-pub fn World.within_reach(self) -> Position {
+// Where a piece lands if it wasn't aimed. Each new piece moves the turn on.
+pub fn World.place_beside_her(self) -> Position {
   claim tank.spot_at(clear_of_walls(result)) == tank.spot_at(@position)
 
-  usual = [85, -85, 50, -50, 15, -20]
-  offsets = List.filled_by(usual.size, i => usual[(@wardrobe.pieces.size + i) % usual.size])
-  on_sand = @wardrobe.on_sand()
-
-  // Near the edge of her spot some of those are next door, so the gaps between them are used too.
-  for offset in offsets + [68, -68, 33, -35] {
-    place = (@position + offset).clamp(0, tank.width)
-    is_taken = on_sand.any(piece => piece.place == :sand(place))
-    if tank.spot_at(place) == @spot() and not is_taken { return place }
-  }
-
-  @position
+  sand.place_beside(@position, @wardrobe.on_sand(), @wardrobe.pieces.size)
 }
