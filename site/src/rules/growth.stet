@@ -33,7 +33,7 @@ pub fn pass_hour(
   for parent in wardrobe.worn() {
     if not rng.chance(hourly_chance_of_budding) { continue }
     hook = rng.choice(parent.hook()?.neighbors() else []) else continue
-    if spread(edit wardrobe, parent.id, hook, around, now) is some(news) { happenings.push(news) }
+    happenings += spread(edit wardrobe, parent.id, hook, around, now)
   }
 
   trim(edit wardrobe, around)
@@ -84,7 +84,7 @@ fn grow(edit wardrobe: Wardrobe, around: Surroundings) -> List<News> {
       _ = wardrobe.resize(piece.id, size)
     } else {
       wardrobe.retire(piece.id, :withered)
-      happenings.push(:withered(piece.id))
+      happenings += news.of_withering(piece)
     }
   }
 
@@ -98,29 +98,36 @@ fn spread(
   hook: Hook,
   around: Surroundings,
   now: Minute,
-) -> News? {
+) -> List<News> {
   claim has_only_grown(wardrobe, old wardrobe) and has_only_budded(wardrobe, old wardrobe, now)
 
   // No piece is smothered unless a bud takes its hook and the diary says so.
   claim every i, was in old wardrobe.pieces {
     if wardrobe.pieces[i] != was {
-      result is some(:overgrew(bud, loser))
-        and loser == i
-        and wardrobe.pieces.get(bud)?.place == was.place
+      bud = old wardrobe.pieces.size
+      wardrobe.pieces.get(bud)?.place == was.place
+        and if was.has_ribbon {
+          result == [:budded(bud), :saved_from(i, :overgrown)]
+        } else {
+          result == [:overgrew(bud, i)]
+        }
     }
   }
 
   parent = copy wardrobe.pieces[id]
   worn = wardrobe.worn()
-  if parent.size < budding_size or not is_growing(parent, worn, around) { return none }
+  if parent.size < budding_size or not is_growing(parent, worn, around) { return [] }
 
-  rival = worn.first_where(piece => piece.hook() == hook)
-    else return :budded(try wardrobe.bud(id, hook, now))
+  rival = worn.first_where(piece => piece.hook() == hook) else {
+    bud = wardrobe.bud(id, hook, now) else return []
+    return [:budded(bud)]
+  }
 
   has_room = weight_of(parent.origin.species, bud_size) <= wardrobe.spare() + rival.weight()
-  if not has_room or not can_smother(parent, rival, worn, around) { return none }
+  if not has_room or not can_smother(parent, rival, worn, around) { return [] }
   wardrobe.retire(rival.id, :overgrown)
-  :overgrew(try wardrobe.bud(id, hook, now), rival.id)
+  bud = wardrobe.bud(id, hook, now) else return []
+  news.of_smothering(bud, rival)
 }
 
 fn can_smother(parent: Piece, rival: Piece, worn: [Piece], around: Surroundings) -> Bool {

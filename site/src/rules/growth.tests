@@ -22,12 +22,12 @@ test "out of season, a piece fades where it would thrive, can't bud, and can be 
     wearing([(:lettuce, :left_knee, 80), (:lettuce, :crown, 31), (:kelp, :left_brow, 80)])
   _ = grow(edit wardrobe, autumn)
   expect sizes(wardrobe)[..2] == [79, 30]
-  expect spread(edit wardrobe, 0, :left_hip, autumn, 0) is none
+  expect spread(edit wardrobe, 0, :left_hip, autumn, 0).is_empty()
 
   in_a_current = Surroundings { ..autumn, current: 65 }
   expect spread(edit wardrobe, 2, :crown, Surroundings { ..in_a_current, season: :spring }, 0)
-    is none
-  expect spread(edit wardrobe, 2, :crown, in_a_current, 0) == :overgrew(3, 1)
+    .is_empty()
+  expect spread(edit wardrobe, 2, :crown, in_a_current, 0) == [:overgrew(3, 1)]
 }
 
 test "a piece that fades away lets go of its hook" {
@@ -55,9 +55,9 @@ test "when there's little to spare, her favorite gets it" {
 test "only a large piece that's growing can bud" {
   var wardrobe =
     wearing([(:lettuce, :crown, 64), (:tube, :left_knee, 90), (:lettuce, :right_knee, 65)])
-  expect spread(edit wardrobe, 0, :left_brow, meadow, 0) is none
-  expect spread(edit wardrobe, 1, :left_hip, meadow, 0) is none
-  expect spread(edit wardrobe, 2, :right_hip, meadow, 0) == :budded(3)
+  expect spread(edit wardrobe, 0, :left_brow, meadow, 0).is_empty()
+  expect spread(edit wardrobe, 1, :left_hip, meadow, 0).is_empty()
+  expect spread(edit wardrobe, 2, :right_hip, meadow, 0) == [:budded(3)]
 }
 
 test "a bud smothers a small neighbor that's struggling, but not a large or a healthy one" {
@@ -68,10 +68,17 @@ test "a bud smothers a small neighbor that's struggling, but not a large or a he
     (:lettuce, :left_shoulder, 20),
   ])
 
-  expect spread(edit wardrobe, 0, :right_brow, meadow, 0) is none
-  expect spread(edit wardrobe, 0, :left_shoulder, meadow, 0) is none
-  expect spread(edit wardrobe, 0, :left_brow, meadow, 0) == :overgrew(4, 1)
+  expect spread(edit wardrobe, 0, :right_brow, meadow, 0).is_empty()
+  expect spread(edit wardrobe, 0, :left_shoulder, meadow, 0).is_empty()
+  expect spread(edit wardrobe, 0, :left_brow, meadow, 0) == [:overgrew(4, 1)]
   expect wardrobe.pieces[1].place == :gone(:overgrown)
+}
+
+test "a piece that its ribbon saves isn't said to have withered or been smothered" {
+  var wardrobe = wearing([(:lettuce, :crown, 80), (:tube, :left_brow, 40), (:tube, :left_knee, 8)])
+  for id in [1, 2] { expect wardrobe.tie_ribbon(id) }
+  expect grow(edit wardrobe, meadow) == [:saved_from(2, :withered)]
+  expect spread(edit wardrobe, 0, :left_brow, meadow, 0) == [:budded(3), :saved_from(1, :overgrown)]
 }
 
 test "near her limit, she trims her least favorite large piece" {
@@ -97,9 +104,9 @@ test "at her limit, a bud can still take the place of a heavier piece" {
     (:fire, :right_hip, 100),
   ])
   expect wardrobe.spare() == 40
-  expect spread(edit wardrobe, 0, :right_brow, meadow, 0) is none
+  expect spread(edit wardrobe, 0, :right_brow, meadow, 0).is_empty()
   expect spread(edit wardrobe, 0, :left_brow, Surroundings { ..meadow, light: 90 }, 0)
-    == :overgrew(4, 1)
+    == [:overgrew(4, 1)]
 }
 
 test "given time, one happy clipping spreads over her whole shell" {
@@ -211,17 +218,17 @@ test "growing and trimming agree with a plain model" (seed: u32) {
   }
 }
 
-fn model_spread(parent: Piece, hook: Hook, pieces: [Piece], around: Surroundings) -> News? {
-  if parent.size < 65 or model_growth(parent, pieces, around) <= 0 { return none }
+fn model_spread(parent: Piece, hook: Hook, pieces: [Piece], around: Surroundings) -> List<News> {
+  if parent.size < 65 or model_growth(parent, pieces, around) <= 0 { return [] }
   spare = model_spare(pieces) - 15 * parent.origin.species.density
   rival = pieces.first_where(piece => piece.place == :hook(hook)) else {
-    return if spare >= 0 { :budded(pieces.size) } else { none }
+    return if spare >= 0 { [:budded(pieces.size)] } else { [] }
   }
 
-  if rival.origin.founder == parent.origin.founder or rival.size > parent.size / 2 { return none }
-  if model_growth(rival, pieces, around) > 0 { return none }
-  if spare + rival.size * rival.origin.species.density < 0 { return none }
-  :overgrew(pieces.size, rival.id)
+  if rival.origin.founder == parent.origin.founder or rival.size > parent.size / 2 { return [] }
+  if model_growth(rival, pieces, around) > 0 { return [] }
+  if spare + rival.size * rival.origin.species.density < 0 { return [] }
+  [:overgrew(pieces.size, rival.id)]
 }
 
 test "budding and smothering agree with a plain model" (seed: u32) {

@@ -5,6 +5,7 @@ import ./piece { Fate, Piece, PieceId }
 import ./season { Season }
 import ./tank { Scenery }
 
+// Each case is saved in the diary under its name and with its fields, so its shape has to stay.
 pub type News =
   | moved_in
   | fastened(PieceId, Hook)
@@ -17,14 +18,45 @@ pub type News =
   | settled(Scenery)
   | molted
   | carried_over(PieceId)
+  // These two are one event, which `of_hardening` reports. The first is from before the nursery,
+  // and a third field would change what's saved, so the second is used if any piece went to a jar.
   | hardened(kept: Int, left: Int)
+  | hardened_and_saved(kept: Int, left: Int, saved: Int)
   | new_season(Season)
   | drifted_in(PieceId)
   | saved_from(PieceId, Fate)
-  | hardened_and_saved(kept: Int, left: Int, saved: Int)
   | cutting_taken(PieceId)
 
 pub News is Json
+
+// These give the news of each way that a piece can be lost, and of a ribbon that saves it from
+// that.
+
+pub fn of_withering(piece: Piece) -> List<News> {
+  if piece.has_ribbon { [:saved_from(piece.id, :withered)] } else { [:withered(piece.id)] }
+}
+
+pub fn of_smothering(bud: PieceId, loser: Piece) -> List<News> {
+  if loser.has_ribbon {
+    [:budded(bud), :saved_from(loser.id, :overgrown)]
+  } else {
+    [:overgrew(bud, loser.id)]
+  }
+}
+
+// Her `choice` to turn a piece down or trade it is news whether or not the piece is saved.
+pub fn of_giving_up(piece: Piece, fate: Fate, choice: News) -> List<News> {
+  if piece.has_ribbon { [choice, :saved_from(piece.id, fate)] } else { [choice] }
+}
+
+// `unwanted` is what's still on her old shell as the new one sets.
+pub fn of_hardening(kept: Int, unwanted: [Piece]) -> List<News> {
+  saved = unwanted.filter(piece => piece.has_ribbon)
+  left = unwanted.size - saved.size
+  if saved.is_empty() { return [:hardened(kept, left)] }
+  saved.map(piece => News.saved_from(piece.id, :left_on_shell))
+    + [:hardened_and_saved(kept, left, saved.size)]
+}
 
 pub fn News.sentence(self, pieces: [Piece]) -> Text {
   match self {
@@ -43,12 +75,12 @@ pub fn News.sentence(self, pieces: [Piece]) -> Text {
     :hardened(0, 0) => "Her new shell has set. There was nothing to carry over."
     :hardened(kept, left) =>
       "Her new shell has set. She kept {kept.with_noun("piece", "pieces")}, and left {left} behind."
-    :new_season(it) => "{it.label} has come. It’s the season for {it.in_season.name}, and {it.out_of_season.name} is out."
-    :drifted_in(id) => "A wild clipping has drifted in: {introduce(id, pieces)}."
-    :saved_from(id, fate) => "{introduce(id, pieces)} {close_call(fate)}, and went to the nursery."
     :hardened_and_saved(kept, left, saved) =>
       "Her new shell has set. She kept {kept.with_noun("piece", "pieces")}, "
         + "{saved} went to the nursery, and she left {left} behind."
+    :new_season(it) => "{it.label} has come. It’s the season for {it.in_season.name}, and {it.out_of_season.name} is out."
+    :drifted_in(id) => "A wild clipping has drifted in: {introduce(id, pieces)}."
+    :saved_from(id, fate) => "{introduce(id, pieces)} {close_call(fate)}, and went to the nursery."
     :cutting_taken(id) =>
       "{introduce(id, pieces)} was cut from {parent_name(id, pieces)}, and went to the nursery."
   }
@@ -61,18 +93,6 @@ table close_call(fate: Fate) -> Str {
   :overgrown     => "was about to be smothered"
   :left_on_shell => "was still on her old shell"
   :released      => "was about to be released"
-}
-
-// What the diary says of something that has just happened, given that a ribbon may have saved the
-// piece that it would have lost.
-pub fn News.allowing_for_ribbons(self, pieces: [Piece]) -> List<News> {
-  match self {
-    :not_worth_it(id) | :no_room(id) if pieces[id].has_ribbon => [self, :saved_from(id, :declined)]
-    :swapped(_, id) if pieces[id].has_ribbon => [self, :saved_from(id, :replaced)]
-    :overgrew(bud, id) if pieces[id].has_ribbon => [:budded(bud), :saved_from(id, :overgrown)]
-    :withered(id) if pieces[id].has_ribbon => [:saved_from(id, :withered)]
-    else => [self]
-  }
 }
 
 // Only a save that was edited by hand could name a piece that isn't there.

@@ -286,15 +286,14 @@ fn grow_outfit(edit world: World) {
 
   var rng = random.stream(world.seed, world.now)
   around = world.around()
-  for news in growth.pass_hour(edit world.wardrobe, around, world.now, edit rng) {
-    report(edit world, news)
-  }
+  happenings = growth.pass_hour(edit world.wardrobe, around, world.now, edit rng)
+  report(edit world, happenings)
 }
 
-fn report(edit world: World, news: News) {
+fn report(edit world: World, happenings: [News]) {
   claim identical(world, World { ..old world, diary: world.diary })
 
-  for line in news.allowing_for_ribbons(world.wardrobe.pieces) { world.note(line) }
+  for happening in happenings { world.note(happening) }
 }
 
 // A season is noted as it begins, and brings its wild clipping that morning unless the sand is
@@ -410,12 +409,16 @@ fn decide_on(edit world: World, id: PieceId) {
 
   (around, daylight) = (world.around(), world.daylight())
   verdict = dressing.try_on(edit world.wardrobe, id, around, daylight)
-  report(edit world, match verdict {
-    :fastened => :fastened(id, world.wardrobe.pieces[id].hook() else panic("it was fastened"))
-    :swapped_for(outranked) => :swapped(id, outranked)
-    :not_worth_it => :not_worth_it(id)
-    :no_room => :no_room(id)
-  })
+  report(edit world, news_of(verdict, id, world.wardrobe.pieces))
+}
+
+fn news_of(verdict: dressing.Verdict, id: PieceId, pieces: [Piece]) -> List<News> {
+  match verdict {
+    :fastened => [:fastened(id, pieces[id].hook() else panic("it was fastened"))]
+    :swapped_for(other) => news.of_giving_up(pieces[other], :replaced, :swapped(id, other))
+    :not_worth_it => news.of_giving_up(pieces[id], :declined, :not_worth_it(id))
+    :no_room => news.of_giving_up(pieces[id], :declined, :no_room(id))
+  }
 }
 
 // She steps toward the middle of the tank, but stays in the same spot.
@@ -442,17 +445,8 @@ fn pick_over_shell(edit world: World) {
   }
 
   unwanted = world.wardrobe.on_old_shell()
+  report(edit world, news.of_hardening(world.wardrobe.worn().size, unwanted))
   saved = unwanted.filter(piece => piece.has_ribbon).map(piece => piece.id)
-  for id in saved { world.note(:saved_from(id, :left_on_shell)) }
-  (kept, left) = (world.wardrobe.worn().size, unwanted.size - saved.size)
-  world.note(
-    if saved.is_empty() {
-      :hardened(kept, left)
-    } else {
-      :hardened_and_saved(kept, left, saved.size)
-    }
-  )
-
   world.album.finish_molt(world.look(), saved)
   world.wardrobe.harden()
   begin(edit world, :resting, stepping_out_time)
