@@ -63,11 +63,9 @@ pub spec fn Album.has_won(self, rosette: Rosette) -> Bool {
   any award in @awards { award.rosette == rosette }
 }
 
-// Nothing has changed but for new awards, each of which this look has just earned for the first
-// time.
+// It has the awards that it had, and this look has just earned each new one for the first time.
 pub spec fn Album.has_judged(self, look: Look, now: Minute, earlier: Album) -> Bool {
-  @molts == earlier.molts
-    and @awards.size >= earlier.awards.size
+  @awards.size >= earlier.awards.size
     and @awards[..earlier.awards.size] == earlier.awards
     and every i in earlier.awards.size..@awards.size {
       award = @awards[i]
@@ -80,7 +78,7 @@ pub spec fn Album.has_judged(self, look: Look, now: Minute, earlier: Album) -> B
 
 // Each rosette goes to the first look that earns it.
 pub fn Album.judge(edit self, look: Look, now: Minute) {
-  claim @has_judged(look, now, old self)
+  claim @has_judged(look, now, old self) and @molts == old @molts
   claim every rosette: Rosette {
     if rosette.is_earned_by(look) { @has_won(rosette) }
   }

@@ -4,7 +4,7 @@ import ./clock { Minute }
 import ./comfort
 import ./hooks { Hook }
 import ./news { News }
-import ./piece { Growth, Piece, PieceId, bud_size, clipping_size, full_size, weight_of }
+import ./piece { Piece, PieceId, bud_size, clipping_size, full_size, weight_of }
 import ./tank { Surroundings }
 import ./taste
 import ./wardrobe { Wardrobe }
@@ -40,21 +40,22 @@ pub fn pass_hour(
   happenings
 }
 
-// A worn piece may have changed size, withered or been smothered, or been saved from that by its
-// ribbon, but hasn't otherwise moved. Nothing has happened to any other piece.
+// Nothing has happened to any piece that she wasn't wearing.
 pub spec fn has_only_grown(wardrobe: Wardrobe, earlier: Wardrobe) -> Bool {
   wardrobe.keeps_record_of(earlier)
     and wardrobe.has_shell_of(earlier)
     and wardrobe.has_ribbons_of(earlier)
     and every i, was in earlier.pieces {
       piece = wardrobe.pieces[i]
-      if was.is_worn() {
-        piece.molts_survived == was.molts_survived
-          and (piece.place == was.place or piece.place is :jar | :gone(:withered | :overgrown))
-      } else {
-        piece == was
-      }
+      if was.is_worn() { has_had_an_hour_on_a_hook(piece, was) } else { piece == was }
     }
+}
+
+// A worn piece may have changed size, withered or been smothered, or been saved from that by its
+// ribbon, but hasn't otherwise moved.
+pub spec fn has_had_an_hour_on_a_hook(piece: Piece, was: Piece) -> Bool {
+  piece.molts_survived == was.molts_survived
+    and (piece.place == was.place or piece.place is :jar | :gone(:withered | :overgrown))
 }
 
 // Each new piece is a bud that was born just now.

@@ -10,7 +10,9 @@ import ./world { World }
 
 pub type Playthrough { pub readonly world: World }
   claim @world.is_consistent()
-  claim every method { @world.follows(old @world) }
+  claim every method { @world.keeps_ages_of(old @world) }
+  claim every method { @world.keeps_rosettes_of(old @world) }
+  claim every method { @world.keeps_pages_of(old @world) }
   claim every method {
     if is_on_schedule(old @world) { is_on_schedule(@world) }
   }

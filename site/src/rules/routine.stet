@@ -6,12 +6,13 @@ import ./growth
 import ./habits
 import ./news { News }
 import ./piece { Piece, PieceId }
+import ./promises
 import ./sand { Drop, reach }
-import ./schedule { bare_hooks, is_on_schedule, is_the_morning_of }
-import ./season { Season }
-import ./tank { Position, Spot, Surroundings, middle_of, spot_count }
+import ./schedule { bare_hooks, is_on_schedule }
+import ./season
+import ./tank { Position, Spot, middle_of, spot_count }
 import ./taste
-import ./wardrobe { Wardrobe }
+import ./wardrobe { Wardrobe, has_had_an_hour_in_a_jar }
 import ./world { Activity, World, molt_after }
 
 pub const step_minutes = 5
@@ -30,108 +31,40 @@ const stepping_out_time = 60
 const keepsake_time = 35
 
 pub fn step(edit world: World) {
-  claim world.follows(old world) and world.now == old world.now + step_minutes
-  claim world.tank == old world.tank and world.wardrobe.has_ribbons_of(old world.wardrobe)
-  claim if (old world).is_consistent() {
-    world.is_consistent()
-      and every i, was in old world.wardrobe.pieces { can_become(was, world.wardrobe.pieces[i]) }
-  }
+  spec earlier = old world
+  spec now = earlier.now + step_minutes
+  claim world.now == now and world.tank == earlier.tank
 
-  // What she can carry changes only as she leaves her shell, and as the new one sets.
-  claim world.wardrobe.has_shell_of(old world.wardrobe) or match old world.activity {
-    :molting => world.wardrobe.is_soft and world.wardrobe.molts == old world.wardrobe.molts + 1
-    :picking_over => not world.wardrobe.is_soft and world.wardrobe.molts == old world.wardrobe.molts
-    else => false
-  }
+  // Her pieces.
+  claim world.keeps_ages_of(earlier) and world.wardrobe.has_ribbons_of(earlier.wardrobe)
+  claim if earlier.is_consistent() { world.is_consistent() }
+  claim if earlier.is_consistent() { promises.moves_pieces_only_as_allowed(world, earlier) }
+  claim promises.grows_nothing_by_night_or_in_a_molt(world, earlier)
+  claim promises.raises_pieces_in_jars(world, earlier)
 
-  // Her outfit wins at once each rosette that it earns, and is in the photo. Nothing else wins one.
-  claim world.has_her_rosettes()
-  claim every i in old world.album.awards.size..world.album.awards.size {
-    award = world.album.awards[i]
-    world.activity != :picking_over
-      and award.at == world.now
-      and award.look == world.look()
-      and award.rosette.is_earned_by(award.look)
-      and every earlier in 0..i { world.album.awards[earlier].rosette != award.rosette }
-  }
+  // Her molts.
+  claim schedule.molts_on_time(world, earlier) and schedule.molts_in_one_spot(world, earlier)
+  claim schedule.molts_in_her_favorite_spot_unless_late(world, earlier)
+  claim promises.changes_strength_only_in_a_molt(world, earlier)
 
-  // Every molt gets a page in the album.
-  claim if world.wardrobe.molts != old world.wardrobe.molts {
-    world.album.molts.last()?.number == world.wardrobe.molts
-  }
+  // Her album.
+  claim promises.gives_each_molt_a_page(world, earlier) and world.keeps_pages_of(earlier)
+  claim world.has_her_rosettes() and world.keeps_rosettes_of(earlier)
+  claim promises.awards_only_earned_rosettes(world, earlier)
 
-  claim if world.is_molting() and not (old world).is_molting() {
-    world.now >= old world.next_molt
-      and world.position == middle_of(world.spot())
-      and (world.spot() == favorite_spot(world) or world.now >= old world.next_molt + 2 * 60)
-  }
-
-  // She begins each molt on the morning that it's due, and stays in one spot until her shell sets.
-  claim if is_on_schedule(old world)
-      or (old world.activity == :molting and world.activity != :molting) {
-    is_on_schedule(world)
-  }
-
-  claim if is_on_schedule(old world) and world.is_molting() and not (old world).is_molting() {
-    is_the_morning_of(old world.next_molt, world.now)
-  }
-
-  claim if is_on_schedule(old world) and (old world).is_molting() {
-    world.spot() == (old world).spot()
-  }
-
-  // The day that's due moves only as she leaves her shell, and then by three days.
-  claim if is_on_schedule(old world) {
-    world.next_molt - old world.next_molt
-      == (world.wardrobe.molts - old world.wardrobe.molts) * 3 * 24 * 60
-  }
-
-  // At night and through a molt, no piece changes size, and none is born but a wild clipping.
-  claim if old world.is_molting() or not clock.is_daytime(world.now) {
-    every i, piece in world.wardrobe.pieces {
-      if i < old world.wardrobe.pieces.size {
-        piece.size == old world.wardrobe.pieces[i].size
-      } else {
-        piece.origin.parent is none and season.is_time_for_wild_clipping(world.now)
-      }
-    }
-  }
-
-  // A piece stays in its jar, and gains 1 in size, up to 60, at each hour when her passengers grow.
-  claim every i, was in old world.wardrobe.pieces {
-    can_grow = world.now % 60 == 0 and clock.is_daytime(world.now) and not (old world).is_molting()
-    if was.place == :jar {
-      world.wardrobe.pieces[i]
-        == if can_grow and was.size < 60 { Piece { ..was, size: was.size + 1 } } else { was }
-    }
-  }
-
-  // Whatever she ranks, she ranks in her present surroundings. Her passengers grow, and get their
-  // hooks, by the daylight in the spot where she stands.
-  claim before taste.score(_, around) {
-    around == surroundings_at(old world.now + step_minutes, old world)
-  }
-
-  claim before growth.pass_hour(_, around) {
-    around == daylight_at(old world.now + step_minutes, old world)
-  }
-
-  claim before dressing.put_on(_, _, daylight) {
-    daylight == daylight_at(old world.now + step_minutes, old world)
-  }
-
-  // No piece leaves the sand, to be worn or turned down, unless she's in the spot where it lies.
-  claim if (old world).inspects_in_its_spot() {
-    world.inspects_in_its_spot() and has_judged_only_here(world, old world)
-  }
+  // She ranks pieces in her present surroundings. They grow, and get their hooks, by its daylight.
+  claim promises.judges_pieces_where_they_lie(world, earlier)
+  claim before taste.score(_, around) { around == promises.surroundings_at(now, earlier) }
+  claim before growth.pass_hour(_, around) { around == promises.daylight_at(now, earlier) }
+  claim before dressing.put_on(_, _, around) { around == promises.daylight_at(now, earlier) }
 
   // Nothing goes around the functions whose claims say how she chooses.
   claim never uses Wardrobe.fasten except [dressing.put_on]
   claim never uses Wardrobe.retire except [dressing.try_on, growth.grow, growth.spread]
   claim never uses Wardrobe.resize except [growth.grow, growth.trim]
   claim never uses dressing.put_on except [dressing.try_on, dressing.carry_over]
-  claim before dressing.try_on(_, id, _, _) { old world.activity == :inspecting(id) }
-  claim before dressing.carry_over(_, _, _) { old world.activity == :picking_over }
+  claim before dressing.try_on(_, id, _, _) { earlier.activity == :inspecting(id) }
+  claim before dressing.carry_over(_, _, _) { earlier.activity == :picking_over }
 
   world.now += step_minutes
   if world.now % minutes_per_hour == 0 { pass_hour(edit world) }
@@ -144,42 +77,9 @@ pub fn step(edit world: World) {
   if world.activity != :picking_over { world.album.judge(world.look(), world.now) }
 }
 
-// These two leave World's own methods alone, so that a slip in one of those is noticed.
-spec fn daylight_at(now: Int, world: World) -> Surroundings {
-  world.tank.by_day(tank.spot_at(world.position), Season.all[now / (6 * 24 * 60) % 4])
-}
-
-spec fn surroundings_at(now: Int, world: World) -> Surroundings {
-  is_lamp_on = 5 * 60 <= now % (24 * 60) < 23 * 60
-  day = daylight_at(now, world)
-  if is_lamp_on or day.light < 5 { day } else { Surroundings { ..day, light: 5 } }
-}
-
-spec fn has_judged_only_here(world: World, earlier: World) -> Bool {
-  every i, was in earlier.wardrobe.pieces {
-    if was.place is :sand(position) and world.wardrobe.pieces[i].place != was.place {
-      tank.spot_at(position) == tank.spot_at(earlier.position)
-    }
-  }
-}
-
-// Where one step can take a piece. It never moves from hook to hook, and it counts another molt
-// just when it's carried over. A ribbon sends it to a jar wherever it would have gone.
-spec fn can_become(was: Piece, piece: Piece) -> Bool {
-  is_carried_over = was.place is :old_shell(_) and piece.place is :hook(_)
-  piece.molts_survived == was.molts_survived + (if is_carried_over { 1 } else { 0 })
-    and (piece.place == was.place or match was.place {
-      :sand(_) => piece.place is :hook(_) | :jar | :gone(:declined)
-      :hook(hook) => piece.place == :old_shell(hook)
-        or piece.place is :jar | :gone(:replaced | :withered | :overgrown)
-      :old_shell(_) => piece.place is :hook(_) | :jar | :gone(:left_on_shell)
-      :jar | :gone(_) => false
-    })
-}
-
 fn act(edit world: World) {
   spec around = (old world).around()
-  claim world.follows(old world) and world.now == old world.now
+  claim world.keeps_ages_rosettes_and_pages_of(old world) and world.now == old world.now
   claim world.wardrobe.pieces.size == old world.wardrobe.pieces.size
   claim world.wardrobe.has_ribbons_of(old world.wardrobe)
   claim every i, was in old world.wardrobe.pieces { world.wardrobe.pieces[i].size == was.size }
@@ -189,13 +89,10 @@ fn act(edit world: World) {
 
   claim if old world.activity == :molting { is_on_schedule(world) }
   claim if (old world).is_consistent() {
-    world.is_consistent()
-      and every i, was in old world.wardrobe.pieces { can_become(was, world.wardrobe.pieces[i]) }
+    world.is_consistent() and promises.moves_pieces_only_as_allowed(world, old world)
   }
 
-  claim if (old world).inspects_in_its_spot() {
-    world.inspects_in_its_spot() and has_judged_only_here(world, old world)
-  }
+  claim promises.judges_pieces_where_they_lie(world, old world)
 
   // She never puts on a piece that's more burden than help, and never lets a good one go while she
   // has room for it.
@@ -220,7 +117,7 @@ fn act(edit world: World) {
 
 // Runs the tank until she's about to molt.
 pub fn skip_to_molt(edit world: World) {
-  claim world.follows(old world) and world.is_molting()
+  claim world.keeps_ages_rosettes_and_pages_of(old world) and world.is_molting()
   claim world.wardrobe.has_shell_of(old world.wardrobe)
   claim world.wardrobe.has_ribbons_of(old world.wardrobe)
   claim if (old world).is_consistent() { world.is_consistent() }
@@ -239,10 +136,9 @@ fn pass_hour(edit world: World) {
   claim every i, was in old world.wardrobe.pieces {
     piece = world.wardrobe.pieces[i]
     if can_grow and was.is_worn() {
-      piece.molts_survived == was.molts_survived
-        and (piece.place == was.place or piece.place is :jar | :gone(:withered | :overgrown))
-    } else if can_grow and was.place == :jar and was.size < 60 {
-      piece == Piece { ..was, size: was.size + 1 }
+      growth.has_had_an_hour_on_a_hook(piece, was)
+    } else if can_grow and was.place == :jar {
+      has_had_an_hour_in_a_jar(piece, was)
     } else {
       piece == was
     }
@@ -273,7 +169,7 @@ spec fn has_only_passed_time(world: World, earlier: World) -> Bool {
     diary: world.diary,
     drops: world.drops,
   })
-    and world.follows(earlier)
+    and world.keeps_ages_rosettes_and_pages_of(earlier)
     and world.wardrobe.has_shell_of(earlier.wardrobe)
     and world.wardrobe.has_ribbons_of(earlier.wardrobe)
 }

@@ -1,8 +1,9 @@
-// Why she's never late for a molt. A new crab is on schedule, and every step and move keeps her so.
+// When and where she molts, and why she's never late. A new crab is on schedule, and every step and
+// move keeps her so.
 import ./clock
 import ./hooks { Hook }
 import ./piece { PieceId }
-import ./routine { step_minutes, stride }
+import ./routine { favorite_spot, step_minutes, stride }
 import ./tank { middle_of }
 import ./wardrobe { Wardrobe }
 import ./world { World }
@@ -23,6 +24,39 @@ pub spec fn is_on_schedule(world: World) -> Bool {
   }
 }
 
+// A step keeps her on schedule, and puts her on it as she leaves her shell. She begins each molt on
+// the morning that it's due, and that moves only as she leaves her shell, and then by three days.
+pub spec fn molts_on_time(world: World, earlier: World) -> Bool {
+  has_left_shell = earlier.activity == :molting and world.activity != :molting
+  (if begins_molt(world, earlier) { world.now >= earlier.next_molt })
+    and (if has_left_shell { is_on_schedule(world) })
+    and if is_on_schedule(earlier) {
+      is_on_schedule(world)
+        and (if begins_molt(world, earlier) { is_the_morning_of(earlier.next_molt, world.now) })
+        and world.next_molt - earlier.next_molt
+          == (world.wardrobe.molts - earlier.wardrobe.molts) * 3 * 24 * 60
+    }
+}
+
+// She begins a molt in the middle of a spot, and stays in that spot until her shell sets.
+pub spec fn molts_in_one_spot(world: World, earlier: World) -> Bool {
+  if begins_molt(world, earlier) {
+    world.position == middle_of(world.spot())
+  } else if is_on_schedule(earlier) and earlier.is_molting() {
+    world.spot() == earlier.spot()
+  }
+}
+
+pub spec fn molts_in_her_favorite_spot_unless_late(world: World, earlier: World) -> Bool {
+  if begins_molt(world, earlier) {
+    world.spot() == favorite_spot(world) or world.now >= earlier.next_molt + 2 * 60
+  }
+}
+
+spec fn begins_molt(world: World, earlier: World) -> Bool {
+  world.is_molting() and not earlier.is_molting()
+}
+
 pub spec fn bare_hooks(wardrobe: Wardrobe) -> Int { Hook.all.count(hook => wardrobe.is_free(hook)) }
 
 pub proof fn fills_a_hook(id: PieceId, wardrobe: Wardrobe, earlier: Wardrobe) {
@@ -39,7 +73,7 @@ pub proof fn fills_a_hook(id: PieceId, wardrobe: Wardrobe, earlier: Wardrobe) {
   }
 }
 
-pub spec fn is_the_morning_of(due: clock.Minute, now: clock.Minute) -> Bool {
+spec fn is_the_morning_of(due: clock.Minute, now: clock.Minute) -> Bool {
   now / (24 * 60) == due / (24 * 60) and 9 * 60 <= now % (24 * 60) < 12 * 60
 }
 

@@ -467,11 +467,15 @@ pub fn Wardrobe.take_from_jar(edit self, id: PieceId, position: Position) {
 // An hour's growth in the nursery.
 pub fn Wardrobe.grow_in_jars(edit self) {
   claim @pieces.size == old @pieces.size and every i, was in old @pieces {
-    @pieces[i]
-      == if was.place == :jar and was.size < 60 { Piece { ..was, size: was.size + 1 } } else { was }
+    if was.place == :jar { has_had_an_hour_in_a_jar(@pieces[i], was) } else { @pieces[i] == was }
   }
 
   for edit piece in @pieces {
     if piece.place == :jar and piece.size < jar_size { piece.size += 1 }
   }
+}
+
+// It has gained 1 in size, up to 60, and is otherwise as it was.
+pub spec fn has_had_an_hour_in_a_jar(piece: Piece, was: Piece) -> Bool {
+  piece == if was.size < 60 { Piece { ..was, size: was.size + 1 } } else { was }
 }

@@ -46,21 +46,31 @@ pub Activity is Json
 pub Entry is Json
 pub World is Json
 
-// It's the same game, at the same time or later. A piece's age is the time since its birthday, so
-// this is what keeps every age true. She still has every rosette that she had won, and the album
-// has dropped none of her first 30 molts or her latest 30.
-pub spec fn World.follows(self, earlier: World) -> Bool {
+// A piece's age is the time since its birthday. So every age stays true if the clock only goes
+// forward, no birthday or ancestry changes, and a new piece's birthday is when it appeared.
+pub spec fn World.keeps_ages_of(self, earlier: World) -> Bool {
   @now >= earlier.now
     and @wardrobe.keeps_record_of(earlier.wardrobe)
-    and @album.awards.size >= earlier.album.awards.size
-    and @album.awards[..earlier.album.awards.size] == earlier.album.awards
-    and @wardrobe.molts >= earlier.wardrobe.molts
-    and every page in earlier.album.molts {
-      if page.number <= 30 or page.number > @wardrobe.molts - 30 { @album.has_page(page) }
-    }
     and every i in earlier.wardrobe.pieces.size..@wardrobe.pieces.size {
       earlier.now <= @wardrobe.pieces[i].origin.born <= @now
     }
+}
+
+// She still has every rosette that she had won.
+pub spec fn World.keeps_rosettes_of(self, earlier: World) -> Bool {
+  @album.awards.size >= earlier.album.awards.size
+    and @album.awards[..earlier.album.awards.size] == earlier.album.awards
+}
+
+// The album has dropped none of her first 30 molts or her latest 30.
+pub spec fn World.keeps_pages_of(self, earlier: World) -> Bool {
+  @wardrobe.molts >= earlier.wardrobe.molts and every page in earlier.album.molts {
+    if page.number <= 30 or page.number > @wardrobe.molts - 30 { @album.has_page(page) }
+  }
+}
+
+pub spec fn World.keeps_ages_rosettes_and_pages_of(self, earlier: World) -> Bool {
+  @keeps_ages_of(earlier) and @keeps_rosettes_of(earlier) and @keeps_pages_of(earlier)
 }
 
 // No piece has a negative age, and she's soft and has an old shell only while she picks it over. A
@@ -149,7 +159,7 @@ pub fn World.note(edit self, news: News) {
 
 // Drops a clipping into the tank, unless too many are lying there already.
 pub fn World.offer(edit self, species: Species, position: Position) -> PieceId? {
-  claim @follows(old self)
+  claim @keeps_ages_rosettes_and_pages_of(old self)
     and identical(self, World { ..old self, wardrobe: @wardrobe, drops: @drops })
   claim @wardrobe.has_shell_of(old @wardrobe) and @wardrobe.has_ribbons_of(old @wardrobe)
   claim if (old self).is_consistent() { @is_consistent() }
