@@ -6,6 +6,7 @@ import ./art/water
 import ./game
 import ./rules/headline
 import ./rules/tank { Tank }
+import ./timekeeping
 
 // A hidden tab gets no frames, so a longer gap than this counts as this long.
 const longest_frame_ms = 250.0
@@ -39,7 +40,7 @@ pub view Aquarium() {
       on.pointerup={@is_sliding = false}
       on.pointercancel={@is_sliding = false}
     ></div>
-    if game.speed == :paused { <p class="paused badge">"Paused"</p> }
+    if timekeeping.speed == :paused { <p class="paused badge">"Paused"</p> }
     <figcaption role="status">{headline.of(game.world)}</figcaption>
   </figure>
 }
@@ -51,12 +52,12 @@ fn animate(canvas: HTMLCanvasElement) {
     now = await Window.next_frame()
     seconds = min(now - last_frame, longest_frame_ms) / 1000.0
     last_frame = now
-    game.pass_time(seconds)
+    timekeeping.pass_time(seconds)
     if not Window.matches_media("(prefers-reduced-motion: reduce)") {
       scene.ripple(game.world, seconds)
     }
 
-    scene.follow(game.world, seconds, game.pace)
+    scene.follow(game.world, seconds, timekeeping.pace)
     pen.sharpen(canvas, water.height / water.width)
     scene.draw(pen.for_canvas(canvas, water.width) else return, game.world)
   }

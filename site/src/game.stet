@@ -1,119 +1,26 @@
-// The world that's being played: the passing of its time, the player's changes, and its saving.
-import storage
+// The world that's being played, and each move that changes it. Every move is saved at once.
 import widgets/dialog
 import widgets/toasts
+import ./overlay
 import ./rules/clock
 import ./rules/piece { Piece, PieceId }
 import ./rules/playthrough { Playthrough }
 import ./rules/species { Species }
 import ./rules/tank { Position, Tank }
 import ./rules/wardrobe { Refusal, smallest_to_cut }
-import ./rules/world { World, read_save }
-
-// At normal speed, a day in the tank takes just under a minute.
-const steps_per_second = 5.0
-
-pub table Speed | label: Str | factor: F64 {
-  paused        | "Pause"    | 0.0
-  normal        | "Play"     | 1.0
-  fast          | "Fast"     | 5.0
-}
-
-pub type Overlay = album | help
-
-const save_key = "crab"
-
-live saved =
-  storage.slot(save_key, World(0), from_text: read_save, on.outside_change: follow_other_tab())
-
-// A save that can't be read when the page opens gives way to a new tank, and this is its text until
-// then. One that turns up later is another tab's, perhaps from a newer version of the page, and is
-// left alone.
-var old_save: Text? = if @saved.is_unreadable { Storage.get(:local, save_key) } else { none }
-
-// If there's no room for a copy of it, it stays until the player starts over.
-var has_copy = copy_old_save()
-pub live is_old_save_in_the_way = @old_save is not none and not @has_copy
-
-// The slot says nothing when one text that it can't read takes the place of another.
-live other_tabs = storage.watch(save_key, on.outside_change: read_again())
+import ./rules/world { World }
+import ./saving { save }
+import ./timekeeping { Speed }
 
 var playthrough = resume()
 pub live world = @playthrough.world
-pub var speed = Speed.normal
-
-pub var overlay: Overlay? = none
-
-// Time waits while something covers the tank. A molt is the big event, so it's never hurried.
-pub live pace = if @overlay is not none or untie_ribbon.running {
-  0.0
-} else if @world.is_molting() {
-  min(@speed.factor, 1.0)
-} else {
-  @speed.factor
-}
-
-// The part of a step that has passed since the last whole one.
-var step_progress = 0.0
 
 fn new_world() -> World { World(u32(Random.below(1_000_000_000))) }
 
-fn resume() -> Playthrough { Playthrough(@saved.found else new_world()) }
+fn resume() -> Playthrough { Playthrough(saving.found else new_world()) }
 
-// If another tab has saved since this one last heard, reading again follows that tab first.
-fn save() {
-  read_again()
-  if @is_old_save_in_the_way { @has_copy = copy_old_save() }
-  if not @saved.is_unreadable or (@old_save is not none and @has_copy) { @saved.set(@world) }
-}
-
-fn read_again() {
-  @saved.read_again()
-  if @old_save is some(text) and Storage.get(:local, save_key) != text { @old_save = none }
-}
-
-// The slot makes this same copy as it saves, but doesn't say whether that's why a save failed.
-fn copy_old_save() -> Bool {
-  text = @old_save else return false
-  Storage.set(:local, "{save_key}.unread", text)
-}
-
-fn discard_old_save() { _ = Storage.set(:local, save_key, none) }
-
-// A tab that's frozen, or in the back/forward cache, hears nothing of the others.
-task catch_up_on_waking {
-  loop {
-    await Window.wait_for(["visibilitychange"])
-    read_again()
-  }
-}
-
-// Two running tabs would overwrite each other's saves, so the one that hears of the other stops.
-fn follow_other_tab() {
-  @playthrough = Playthrough(@saved.found else return)
-  if @speed == :paused { return }
-  @speed = :paused
-  toasts.show("The tank is open in another tab, so it’s paused here.")
-}
-
-task report_unreadable_save {
-  restart on @saved.is_unreadable, @old_save is none
-
-  if not @saved.is_unreadable {
-    @old_save = none
-  } else if @old_save is not none {
-    if @has_copy {
-      show_error("Your saved tank couldn’t be read, so this is a new one.")
-    }
-  } else {
-    @speed = :paused
-    show_error(
-      "Another tab’s save can’t be read here, so this one has stopped saving. Reload this page."
-    )
-  }
-}
-
-fn show_error(text: Str) { toasts.show(text, kind: :error, duration: 0s) }
+// Takes up the game that another tab has saved.
+pub fn follow_save() { @playthrough = Playthrough(saving.found else return) }
 
 // Announces the rosettes that are won while some time passes.
 fn celebrating(pass: fn()) {
@@ -125,27 +32,19 @@ fn celebrating(pass: fn()) {
 }
 
 // The world is saved on each of its hours, and whenever the diary has something new.
-pub fn pass_time(seconds: F64) {
-  @step_progress += seconds * steps_per_second * @pace
-  while @step_progress >= 1.0 {
-    @step_progress -= 1.0
-    celebrating(() => @playthrough.step())
-    if @world.now % clock.minutes_per_hour == 0 or @world.diary.last()?.at == @world.now { save() }
-  }
+pub fn step() {
+  celebrating(() => @playthrough.step())
+  if @world.now % clock.minutes_per_hour == 0 or @world.diary.last()?.at == @world.now { save() }
 }
 
-pub fn set_speed(chosen: Speed) {
-  @speed = chosen
+pub fn choose_speed(speed: Speed) {
+  timekeeping.set_speed(speed)
   save()
 }
 
-pub fn open_overlay(chosen: Overlay) { @overlay = chosen }
-
-pub fn close_overlay() { @overlay = none }
-
 pub fn skip_to_molt() {
   celebrating(() => @playthrough.skip_to_molt())
-  if @speed == :paused { @speed = :normal }
+  if timekeeping.speed == :paused { timekeeping.set_speed(:normal) }
   save()
 }
 
@@ -229,10 +128,24 @@ pub fn arrange(tank: Tank) {
   save()
 }
 
-pub fn start_over() {
+pub fn ask_to_start_over() {
+  is_sure = await dialog.confirm(
+    "Start over with a new crab?",
+    detail: "This crab, her outfit, her nursery and her album will be gone for good."
+      + if saving.is_old_save_in_the_way { " So will the save that couldn’t be read." } else { "" },
+    accept: "Yes, start over",
+    decline: "Keep her",
+    is_destructive: true,
+  )
+
+  if not is_sure { return }
+  start_over()
+  overlay.close()
+}
+
+fn start_over() {
   @playthrough = Playthrough(new_world())
-  set_speed(:normal)
-  if not @is_old_save_in_the_way { return }
-  discard_old_save()
+  timekeeping.set_speed(:normal)
+  saving.give_up_old_save()
   save()
 }

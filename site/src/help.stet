@@ -1,52 +1,24 @@
 // How the game works, and the way to start it again.
 import icons { Icon }
-import widgets/dialog
-import widgets/toasts
 import ./game
 import ./overlay { Overlay }
 import ./rules/season { Season }
 
 pub view HelpButton() {
-  fn confirm_start_over() {
-    is_sure = await dialog.confirm(
-      "Start over with a new crab?",
-      detail: "This crab, her outfit, her nursery and her album will be gone for good."
-        + if game.is_old_save_in_the_way { " So will the save that couldn’t be read." } else { "" },
-      accept: "Yes, start over",
-      decline: "Keep her",
-      is_destructive: true,
-    )
-
-    if not is_sure { return }
-    game.start_over()
-    game.close_overlay()
-  }
-
-  // The notice goes as soon as the tank can be saved, and comes back if the player says no.
-  task offer_to_discard_save {
-    run while game.is_old_save_in_the_way
-
-    text = "Your saved tank couldn’t be read, so this is a new one. There’s no room to keep a copy of the old save. "
-      + "Starting over will discard it, and let the tank be saved."
-    while await toasts.show_with_button(text, "Discard it", kind: :error, duration: 0s) {
-      await confirm_start_over()
-    }
-  }
-
   <button
     class="icon"
     aria-label="How it works"
     data-tip="How it works"
-    on.click={game.open_overlay(:help)}
+    on.click={overlay.open(:help)}
   >
     <Icon name={icons.circle_question_mark}/>
   </button>
-  if game.overlay == :help {
+  if overlay.shown == :help {
     <Overlay title="How it works">
       <Guide/>
       <footer>
-        <button class="ghost" on.click={await confirm_start_over()}>"Start over"</button>
-        <button class="primary" on.click={game.close_overlay()}>"Back to the tank"</button>
+        <button class="ghost" on.click={await game.ask_to_start_over()}>"Start over"</button>
+        <button class="primary" on.click={overlay.close()}>"Back to the tank"</button>
       </footer>
     </Overlay>
   }

@@ -1,8 +1,9 @@
 // The tank's clock, and the buttons that hurry it or stop it.
 import icons { Icon }
-import ./game { Speed }
+import ./game
 import ./rules/clock
 import ./rules/season
+import ./timekeeping { Speed }
 
 // Forecasts count from the hour that the clock shows, so that they add up with it.
 live hour_shown = game.world.now - game.world.now % clock.minutes_per_hour
@@ -45,8 +46,8 @@ pub view TimeBar() {
         <button
           aria-label={speed.label}
           data-tip={speed.label}
-          aria-pressed={game.speed == speed}
-          on.click={game.set_speed(speed)}
+          aria-pressed={timekeeping.speed == speed}
+          on.click={game.choose_speed(speed)}
         >
           <Icon
             name={match speed {

@@ -18,10 +18,10 @@ table Chapter | label: Str {
 pub view AlbumButton() {
   var chapter = Chapter.molts
 
-  <button class="primary" on.click={game.open_overlay(:album)}>
+  <button class="primary" on.click={overlay.open(:album)}>
     <Icon name={icons.book_heart}/>"Album"
   </button>
-  if game.overlay == :album {
+  if overlay.shown == :album {
     <Overlay title="Her fashion album" is_wide>
       <tabs.Tabs
         id="chapters"
