@@ -56,9 +56,7 @@ pub type Playthrough { pub readonly world: World }
   }
   // A piece with a ribbon is never lost, unless the player releases it.
   claim every method except [release] {
-    every i, was in old @world.wardrobe.pieces {
-      if was.has_ribbon { @world.wardrobe.pieces[i].place is not :gone(_) }
-    }
+    @world.wardrobe.keeps_ribboned_pieces_of(old @world.wardrobe)
   }
 
 pub fn Playthrough.new(take world: World) -> Playthrough {

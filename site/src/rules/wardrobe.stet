@@ -73,6 +73,12 @@ pub spec fn Wardrobe.has_ribbons_of(self, earlier: Wardrobe) -> Bool {
   }
 }
 
+pub spec fn Wardrobe.keeps_ribboned_pieces_of(self, earlier: Wardrobe) -> Bool {
+  every i, was in earlier.pieces {
+    if was.has_ribbon { @pieces[i].place is not :gone(_) }
+  }
+}
+
 // No piece has been added, and every other one is as it was.
 pub spec fn Wardrobe.differs_only_in(self, id: PieceId, earlier: Wardrobe) -> Bool {
   @pieces.size == earlier.pieces.size
