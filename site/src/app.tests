@@ -1,9 +1,38 @@
-import test_tabs { BrowserTab, TestColor, css, role, wait }
+import test_tabs { BrowserTab, TestColor, becomes_true, css, role, wait }
 import ./helpers { caption, is_shell, open_game, open_saved, tank_color, with_two_jars }
 import ./rules/helpers as rules
 import ./rules/world { World }
 
 with test_tabs
+
+test "the first game in README.md goes as it's told" {
+  set_time_limit(2m)
+  tab = open_game()
+  wait(each(0s, 10s))
+  tab.click("Pause")
+  expect tab.texts(css(".piece .name")).has("Mabel") and tab.texts(css(".piece .name")).has("Otis")
+  for label in ["Offer Sugar kelp", "Play"] { tab.click(label) }
+  expect becomes_true(
+    5s,
+    () => caption(tab).starts_with("She fastened Pearl the sugar kelp to her"),
+  )
+  tab.click("Pearl")
+  expect tab.has_text(css(".story"), "Pearl came as a clipping")
+
+  tab.click("Skip to molt")
+  expect tab.is_visible("Molting now") and tab.texts(css(".date"))[0].starts_with("Day 4,")
+  expect becomes_true(
+    4s,
+    () => caption(tab) == "She has molted! Her whole outfit is still on the old shell.",
+  )
+
+  expect becomes_true(20s, () => caption(tab).starts_with("Her new shell has set."))
+  tab.click("Album")
+  expect tab.texts(css(".molt h3"))[0].starts_with("Molt 1 Day 4,")
+  expect tab.texts(css(".polaroid p")).map(text => copy text.cut(':').0) == ["Before", "After"]
+  expect tab.texts(css(".notes h4")) == ["Carried over", "Left behind"]
+  expect not tab.texts(css(".notes li")).has("Otis")
+}
 
 test "the clock runs, and the tank goes dark at night" {
   set_time_limit(2m)

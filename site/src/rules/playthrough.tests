@@ -5,7 +5,7 @@ import random { Rng }
 import ./album { Award }
 import ./clock
 import ./headline
-import ./helpers { ids, time }
+import ./helpers { finish_molt, ids, run_until, run_until_judged, time }
 import ./hooks { Hook }
 import ./look { Look }
 import ./news { News }
@@ -217,6 +217,23 @@ test "from eleven, however the tank is rearranged, she keeps to her spot and the
     game.step()
     expect game.world.spot() == spot
   }
+}
+
+test "the first game in README.md goes the same for any crab, however late in the day it begins" (
+  seed: u32,
+  steps_before_pausing: u8,
+) {
+  var world = World(seed)
+  run_until(edit world, world.now + 5 * Int(steps_before_pausing))
+  id = world.offer(:kelp, world.place_beside_her()) else panic("there's room")
+  run_until_judged(edit world, id)
+  expect headline.of(world).starts_with("She fastened Pearl the sugar kelp to her")
+
+  routine.skip_to_molt(edit world)
+  finish_molt(edit world)
+  [page] = world.album.molts else panic("there's one page")
+  expect clock.day(page.at) == 4 and not page.carried_over().is_empty()
+  expect world.wardrobe.pieces[1].place is :gone(:withered | :overgrown)
 }
 
 test "skipping to a molt gives the same world as waiting for it" (seed: u32, species: Species) {
